@@ -1,0 +1,189 @@
+// Checks a caller's patterns, and compiles them into a graph of nodes.
+
+import ../pattern { NumberRange, Pattern, Times }
+
+// A site is a place where a choice is made, and has frequencies of its own. They depend on a
+// context, which is a number that stands for what came just before.
+pub data Site { options: Size, contexts: Size }
+
+// A digit's context is the three digits before it in its number.
+pub const digit_contexts = 1000
+
+// A repeat's context is how many rounds it has made. Late rounds share the last context.
+pub const round_contexts = 64
+
+// A node's `next`, `body` and `targets` are positions in the grammar's nodes, and its `site` is one
+// in the grammar's sites.
+pub type Node =
+  | wording(Wording)
+  | branch(Branch)
+  | names(Names)
+  | number(Number)
+  | start_repeat(RepeatStart)
+  | repeat(Repeat)
+  | end_of_line
+
+pub data Wording { text: Text, next: Size }
+pub data Branch { site: Size, targets: List<Size> }
+
+// `positions` has where each name first appears in `list`, and `lengths` has their different sizes.
+pub data Names {
+  site: Size,
+  list: List<Text>,
+  positions: Map<List<u8>, Size>,
+  lengths: List<Size>,
+  next: Size,
+}
+
+// A number is a choice of width at `site`, counted from `min_width`, and then one for each digit.
+pub data Number {
+  site: Size,
+  low: Int,
+  high: Int,
+  min_width: Size,
+  digits_by_width: List<List<Digit>>,
+  next: Size,
+}
+
+// Read together, a number's digits up to and including this one are from `low` to `high`.
+pub data Digit { site: Size, low: Int, high: Int }
+
+pub data RepeatStart { times: Times, next: Size }
+
+// The choice between another round of `body`, which leads back here, and going on to `next`.
+pub data Repeat { site: Size, times: Times, body: Size, next: Size }
+
+// `forms` has the first node of each form that a line can take.
+pub type Grammar {
+  internal forms: List<Size> = [],
+  internal nodes: List<Node> = [],
+  internal sites: List<Site> = [],
+}
+
+pub table Mistake   | description: Str {
+  nothing_to_choose | "a list of alternatives or names is empty"
+  line_break        | "a text or a name has a line break, which no line can hold"
+  bad_range         | "a number's range is empty or goes below zero"
+  too_narrow        | "a number's upper limit has more digits than its width"
+  bad_times         | "a repeat's minimum is above its maximum"
+  repeats_nothing   | "a repeated part can be empty, so its rounds can't be counted"
+}
+
+// `form` is the position of the form that has the mistake, counted from 0.
+pub data GrammarError { form: Size, mistake: Mistake }
+
+GrammarError is Shown {
+  fn text(self) -> Text { "in form {@form} of the grammar, {@mistake.description}" }
+}
+
+// Makes a grammar from the forms that a line can take. A line takes the earliest that parses it.
+pub fn Grammar.new(forms: [Pattern]) -> Grammar fails GrammarError {
+  var grammar = Grammar {}
+  end = grammar.add_node(:end_of_line)
+  for form, pattern in forms {
+    start = grammar.compile(pattern, end) catch mistake { fail GrammarError { form, mistake } }
+    grammar.forms.push(start)
+  }
+
+  grammar
+}
+
+// Adds nodes that match the pattern and then go on to `next`, and returns the first of them.
+fn Grammar.compile(edit self, pattern: Pattern, next: Size) -> Size fails Mistake {
+  match pattern {
+    :text(text) => {
+      if text.has('\n') { fail :line_break }
+      if text.is_empty() { next } else { @add_node(:wording(Wording { text, next })) }
+    }
+    :sequence(parts) => {
+      var start = next
+      for part in reverse parts { start = @compile(part, start) }
+      start
+    }
+    :one_of(alternatives) => {
+      if alternatives.is_empty() { fail :nothing_to_choose }
+      targets = alternatives.map(alternative => @compile(alternative, next))
+      site = @add_site(alternatives.size)
+      @add_node(:branch(Branch { site, targets }))
+    }
+    :repeat(part, times) => @compile_repeat(part, times, next)
+    :number(range) => @compile_number(range, next)
+    :names(list) => @compile_names(list, next)
+  }
+}
+
+fn Grammar.compile_repeat(edit self, part: Pattern, times: Times, next: Size) -> Size
+    fails Mistake {
+  if times.max is some(most) and most < times.min { fail :bad_times }
+  if can_be_empty(part) { fail :repeats_nothing }
+
+  // The body leads back to the repeat's node, so that needs its position before it can be made.
+  head = @add_node(:end_of_line)
+  body = @compile(part, head)
+  site = @add_site(2, round_contexts)
+  @nodes[head] = :repeat(Repeat { site, times, body, next })
+  @add_node(:start_repeat(RepeatStart { times, next: head }))
+}
+
+fn Grammar.compile_number(edit self, range: NumberRange, next: Size) -> Size fails Mistake {
+  NumberRange { low, high, width } = range
+  if not 0 <= low <= high { fail :bad_range }
+  min_width = width else digit_count(low)
+  max_width = width else digit_count(high)
+  if max_width < digit_count(high) { fail :too_narrow }
+
+  widths = max_width - min_width + 1
+  digits_by_width = List.filled_by(widths, extra => @add_digits(range, min_width + extra))
+  site = @add_site(widths)
+  @add_node(:number(Number { site, low, high, min_width, digits_by_width, next }))
+}
+
+fn Grammar.add_digits(edit self, range: NumberRange, width: Size) -> List<Digit> {
+  var digits = List<Digit>(), low = range.low, high = range.high
+  for _ in 0..width {
+    digits.push(Digit { site: @add_site(10, digit_contexts), low, high })
+    low /= 10
+    high /= 10
+  }
+
+  digits.reverse()
+  digits
+}
+
+fn Grammar.compile_names(edit self, list: [Text], next: Size) -> Size fails Mistake {
+  if list.is_empty() { fail :nothing_to_choose }
+  var positions = Map<List<u8>, Size>(), lengths = List<Size>()
+  for position, name in list {
+    if name.has('\n') { fail :line_break }
+    _ = positions.get_or_insert(name.bytes, position)
+    lengths.push_unique(name.size)
+  }
+
+  site = @add_site(list.size)
+  @add_node(:names(Names { site, list, positions, lengths, next }))
+}
+
+fn Grammar.add_node(edit self, take node: Node) -> Size {
+  @nodes.push(node)
+  @nodes.size - 1
+}
+
+fn Grammar.add_site(edit self, options: Size, contexts: Size = 1) -> Size {
+  @sites.push(Site { options, contexts })
+  @sites.size - 1
+}
+
+fn can_be_empty(pattern: Pattern) -> Bool {
+  match pattern {
+    :text(text) => text.is_empty()
+    :sequence(parts) => parts.all(can_be_empty)
+    :one_of(alternatives) => alternatives.any(can_be_empty)
+    :repeat(part, times) => times.min == 0 or can_be_empty(part)
+    :number(_) => false
+    :names(list) => list.any(name => name.is_empty())
+  }
+}
+
+fn digit_count(number: Int) -> Size {
+  if number < 10 { 1 } else { number.ilog10() + 1 }
+}
