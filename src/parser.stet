@@ -1,0 +1,161 @@
+// Finds the choices that make a line, by a depth-first search that tries options in order.
+//
+// The search keeps its own stack, so a long line can't overflow the real one. It remembers its dead
+// ends and never enters one twice, so an ambiguous grammar doesn't take exponential time.
+
+import ./grammar { Grammar, Names, Number, Repeat }
+
+// A repeat's two options, in the order that they're tried.
+pub const another_round = 0
+pub const stop_repeating = 1
+
+// All that decides whether the rest of a line parses. `quota` is that of the innermost repeat.
+data State { node: Size, at: Size, quota: QuotaId }
+
+// A position in the parser's `quotas`. Equal quotas have the same one.
+type QuotaId = Int
+const outside_repeats = -1
+
+// The rounds that a repeat still needs and still allows, and the quota of the repeat around it.
+data Quota { needed: Size, allowed: Size?, outer: QuotaId }
+
+// A choice on the path that's being tried. Its first `tried` options have been taken or ruled out.
+data Fork { state: State, tried: Size = 0 }
+
+// An option that fits the line, and where it leads.
+data Move { option: Size, to: State }
+
+// A parser only holds working memory, which it reuses from line to line.
+pub type Parser {
+  path: List<Fork> = [],
+  dead_ends: Set<State> = Set(),
+  quotas: List<Quota> = [],
+  quota_ids: Map<Quota, QuotaId> = Map(),
+}
+
+pub fn Parser.new() -> Parser { Parser {} }
+
+// Returns the earliest form that parses the whole line.
+pub fn Parser.parse(edit self, grammar: Grammar, line: [u8]) -> Size? {
+  // Clearing a table takes as long as it once was large, so one long line would slow all the rest.
+  if not @dead_ends.is_empty() { @dead_ends = Set() }
+  @path.clear()
+  for form, start in grammar.forms {
+    if @search(grammar, line, start) { return form }
+  }
+
+  none
+}
+
+// Adds the choices of the line that was just parsed, from left to right.
+pub fn Parser.add_choices(self, grammar: Grammar, line: [u8], edit choices: List<Size>) {
+  for Fork { state, tried } in @path {
+    if grammar.nodes[state.node] is :number(number) {
+      extra_width = number.digits_by_width.size - tried
+      choices.push(extra_width)
+      for digit in line[state.at..][..number.min_width + extra_width] { choices.push(digit - '0') }
+    } else {
+      choices.push(tried - 1)
+    }
+  }
+}
+
+fn Parser.search(edit self, grammar: Grammar, line: [u8], start: Size) -> Bool {
+  var state = State { node: start, at: 0, quota: outside_repeats }
+  loop {
+    match grammar.nodes[state.node] {
+      :end_of_line => if state.at == line.size { return true }
+      :wording(wording) => if line[state.at..].starts_with(wording.text) {
+        state = state.advance(wording.next, wording.text.size)
+        continue
+      }
+      :start_repeat(repeat) => {
+        quota = Quota { needed: repeat.times.min, allowed: repeat.times.max, outer: state.quota }
+        state = State { ..state, node: repeat.next, quota: @id_of(quota, line.size - state.at) }
+        continue
+      }
+      :branch(_) | :names(_) | :number(_) | :repeat(_) => {
+        if @dead_ends.is_empty() or not @dead_ends.has(state) { @path.push(Fork { state }) }
+      }
+    }
+
+    state = @take_next_option(grammar, line) else return false
+  }
+}
+
+// Takes the next option of the latest fork that has one left, and drops the forks after it.
+fn Parser.take_next_option(edit self, grammar: Grammar, line: [u8]) -> State? {
+  loop {
+    Fork { state, tried } = try @path.pop()
+    move: Move? = match grammar.nodes[state.node] {
+      :branch(branch) => {
+        branch.targets.get(tried)
+          .map(target => Move { option: tried, to: state.advance(target, 0) })
+      }
+      :names(names) => next_name(names, line, state, tried)
+      :number(number) => next_number(number, line, state, tried)
+      :repeat(repeat) => @next_round(repeat, line, state, tried)
+      :wording(_) | :start_repeat(_) | :end_of_line => panic("only a choice makes a fork")
+    }
+
+    if move is some(Move { option, to }) {
+      @path.push(Fork { state, tried: option + 1 })
+      return to
+    }
+
+    // If no option fitted at all, finding that again is quicker than remembering it.
+    if tried > 0 { @dead_ends.add(state) }
+  }
+}
+
+fn next_name(names: Names, line: [u8], state: State, tried: Size) -> Move? {
+  var earliest = names.list.size
+  for length in names.lengths {
+    word = line.slice(state.at, state.at + length) else continue
+    position = names.positions.get(word) else continue
+    if tried <= position < earliest { earliest = position }
+  }
+
+  name = try names.list.get(earliest)
+  Move { option: earliest, to: state.advance(names.next, name.size) }
+}
+
+// A number's options are its widths, from the widest down.
+fn next_number(number: Number, line: [u8], state: State, tried: Size) -> Move? {
+  max_width = number.min_width + number.digits_by_width.size - 1
+  var value = 0, width = 0
+  for byte in line[state.at..].first_items(max_width - tried) {
+    if not byte.is_digit() { break }
+    longer = i128(value) * 10 + (byte - '0')
+    if longer > number.high { break }
+    value = Int(longer)
+    width += 1
+  }
+
+  if width < number.min_width or value < number.low { return none }
+  Move { option: max_width - width, to: state.advance(number.next, width) }
+}
+
+fn Parser.next_round(edit self, repeat: Repeat, line: [u8], state: State, tried: Size) -> Move? {
+  Quota { needed, allowed, outer } = @quotas[state.quota]
+  if tried <= another_round and allowed != 0 {
+    left = Quota { needed: max(needed - 1, 0), allowed: allowed.map(rounds => rounds - 1), outer }
+    quota = @id_of(left, line.size - state.at)
+    Move { option: another_round, to: State { ..state, node: repeat.body, quota } }
+  } else if tried <= stop_repeating and needed == 0 {
+    Move { option: stop_repeating, to: State { ..state, node: repeat.next, quota: outer } }
+  } else {
+    none
+  }
+}
+
+fn Parser.id_of(edit self, take quota: Quota, bytes_left: Size) -> QuotaId {
+  // Each round takes at least a byte. Forgetting a limit that's out of reach makes more states
+  // equal.
+  if quota.allowed is some(rounds) and rounds >= bytes_left { quota.allowed = none }
+  id = @quota_ids.get_or_insert(quota, @quotas.size)
+  if id == @quotas.size { @quotas.push(quota) }
+  id
+}
+
+fn State.advance(self, node: Size, bytes: Size) -> State { State { ..self, node, at: @at + bytes } }

@@ -1,0 +1,77 @@
+import random
+import ../pattern { Pattern, digits, names, number, one_of, optional, repeat, sequence, text }
+import ./plain_parser { plain_parse, random_forms, random_line }
+
+fn Parser.form_and_choices(edit self, grammar: Grammar, line: Str) -> (Size, List<Size>)? {
+  form = try @parse(grammar, line)
+  var choices = List<Size>()
+  @add_choices(grammar, line, edit choices)
+  (form, choices)
+}
+
+fn choices_in(pattern: Pattern, line: Str) -> List<Size>? {
+  var parser = Parser.new()
+  (try parser.form_and_choices(Grammar.new([pattern]), line)).1
+}
+
+test "the earliest alternative, name or form that parses is chosen" {
+  expect choices_in(one_of([text("X"), text("12"), number(0, 99)]), "12") == [1]
+  expect choices_in(one_of([number(0, 99), text("12")]), "12") == [0, 1, 1, 2]
+  expect choices_in(names(["JFK", "LHR", "LHR"]), "LHR") == [1]
+  expect choices_in(sequence([names(["BA", "BAW"]), optional(text("W"))]), "BAW") == [0, 0]
+  expect choices_in(sequence([names(["BAW", "BA"]), optional(text("W"))]), "BAW") == [0, 1]
+
+  var parser = Parser.new()
+  expect parser.parse(Grammar.new([text("X"), number(0, 9), text("7")]), "7") == 1
+}
+
+test "an alternative is passed over if the rest of the line doesn't parse with it" {
+  expect choices_in(one_of([text("DEL"), text("DELAY")]), "DELAY") == [1]
+  expect choices_in(sequence([names(["BA", "BAW"]), text("1")]), "BAW1") == [1]
+  expect choices_in(sequence([number(0, 999), digits(2, 0, 59)]), "745") == [0, 7, 0, 4, 5]
+  expect choices_in(sequence([repeat(text("A")), text("AB")]), "AAB") == [0, 1]
+}
+
+test "a number has to be in its range and width" {
+  expect choices_in(number(5, 120), each("5", "05", "005", "120")) is not none
+  expect choices_in(number(5, 120), each("", "4", "004", "121", "0005", "+5")) is none
+  expect choices_in(digits(2, 0, 59), each("7", "007", "60")) is none
+}
+
+test "the largest numbers don't overflow" {
+  expect choices_in(number(0, Int.max_value()), "9223372036854775807") is not none
+  expect choices_in(number(0, Int.max_value()), "9223372036854775808") is none
+  expect choices_in(digits(30, 0, Int.max_value()), "9".repeat(30)) is none
+}
+
+test "a repeat has to be within its limits" {
+  rounds = each(0..7)
+  expect (choices_in(repeat(text("AB"), 2, 4), "AB".repeat(rounds)) is not none)
+    == (2 <= rounds <= 4)
+}
+
+test "an ambiguous grammar doesn't take exponential time" {
+  line = "A".repeat(200) + "!"
+  a = text("A")
+  expect choices_in(repeat(one_of([a, a, text("AA")])), line) is none
+  expect choices_in(repeat(repeat(repeat(a, 1), 1)), line) is none
+  expect choices_in(repeat(repeat(repeat(a, 1, 999), 1, 999), 1, 999), line) is none
+  expect choices_in(repeat(repeat(a, 1, 10), 1, 20), line) is none
+  expect choices_in(sequence(List.filled(100, optional(a))), line) is none
+}
+
+test "a long line doesn't overflow the stack" {
+  expect choices_in(repeat(text("A")), "A".repeat(200_000))?.size == 200_001
+}
+
+test "the parser agrees with a plain one" (seed: Int) {
+  var rng = random.new(seed), parser = Parser.new()
+  forms = random_forms(edit rng)
+  grammar = Grammar.new(forms)
+  for _ in 0..20 {
+    // The plain parser does take exponential time.
+    whole_line = random_line(edit rng, forms)
+    line = whole_line.first_bytes(12)
+    expect parser.form_and_choices(grammar, line) == plain_parse(forms, line)
+  }
+}
