@@ -35,20 +35,22 @@ pub type Parser {
 
 pub fn Parser.new() -> Parser { Parser {} }
 
-// Returns the earliest form that parses the whole line.
-pub fn Parser.parse(edit self, grammar: Grammar, line: [u8]) -> Size? {
-  // Clearing a table takes as long as it once was large, so one long line would slow all the rest.
-  if not @dead_ends.is_empty() { @dead_ends = Set() }
+// Returns the earliest form that parses the whole line, and adds the choices that were made within
+// it, from left to right.
+pub fn Parser.parse(edit self, grammar: Grammar, line: [u8], edit choices: List<Size>) -> Size? {
+  @dead_ends.clear()
   @path.clear()
   for form, start in grammar.forms {
-    if @search(grammar, line, start) { return form }
+    if @search(grammar, line, start) {
+      @add_choices(grammar, line, edit choices)
+      return form
+    }
   }
 
   none
 }
 
-// Adds the choices of the line that was just parsed, from left to right.
-pub fn Parser.add_choices(self, grammar: Grammar, line: [u8], edit choices: List<Size>) {
+fn Parser.add_choices(self, grammar: Grammar, line: [u8], edit choices: List<Size>) {
   for Fork { state, tried } in @path {
     if grammar.nodes[state.node] is :number(number) {
       extra_width = number.digits_by_width.size - tried

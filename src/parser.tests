@@ -3,9 +3,8 @@ import ../pattern { Pattern, digits, names, number, one_of, optional, repeat, se
 import ./plain_parser { plain_parse, random_forms, random_line }
 
 fn Parser.form_and_choices(edit self, grammar: Grammar, line: Str) -> (Size, List<Size>)? {
-  form = try @parse(grammar, line)
   var choices = List<Size>()
-  @add_choices(grammar, line, edit choices)
+  form = try @parse(grammar, line, edit choices)
   (form, choices)
 }
 
@@ -22,7 +21,8 @@ test "the earliest alternative, name or form that parses is chosen" {
   expect choices_in(sequence([names(["BAW", "BA"]), optional(text("W"))]), "BAW") == [0, 1]
 
   var parser = Parser.new()
-  expect parser.parse(Grammar.new([text("X"), number(0, 9), text("7")]), "7") == 1
+  grammar = Grammar.new([text("X"), number(0, 9), text("7")])
+  expect parser.form_and_choices(grammar, "7") is some((1, _))
 }
 
 test "an alternative is passed over if the rest of the line doesn't parse with it" {
@@ -69,7 +69,7 @@ test "the parser agrees with a plain one" (seed: Int) {
   forms = random_forms(edit rng)
   grammar = Grammar.new(forms)
   for _ in 0..20 {
-    // The plain parser does take exponential time.
+    // The plain parser is too slow for long lines.
     whole_line = random_line(edit rng, forms)
     line = whole_line.first_bytes(12)
     expect parser.form_and_choices(grammar, line) == plain_parse(forms, line)

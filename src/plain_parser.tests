@@ -10,7 +10,8 @@ fn Reading.then(self, bytes: Size, choices: [Size]) -> Reading {
   Reading { end: @end + bytes, choices: @choices + choices }
 }
 
-// Every way in which the pattern can follow `before`, in order of preference.
+// The ways in which the pattern can follow `before`, in order of preference. Of those that end at
+// the same place only the first is kept, since the others could never be preferred to it.
 fn readings(pattern: Pattern, line: [u8], before: Reading) -> List<Reading> {
   rest = line[before.end..]
   var found = List<Reading>()
@@ -48,7 +49,8 @@ fn readings(pattern: Pattern, line: [u8], before: Reading) -> List<Reading> {
     }
   }
 
-  found
+  var ends = Set<Size>()
+  found.filter(reading => ends.add(reading.end))
 }
 
 // The line's form and choices.
@@ -127,4 +129,16 @@ pub fn random_line(edit rng: Rng, forms: [Pattern]) -> Text {
     1 => "{start}{random_word(edit rng)}{line[start.size..]}"
     else => line
   }
+}
+
+// A few such lines, with endings of every kind.
+pub fn random_message(edit rng: Rng, forms: [Pattern]) -> Text {
+  endings = ["\n", "\n", "\r\n", "\r\n", "\r\r\n", "\n\n", "\r", ""]
+  var message = ""
+  for _ in 0..rng.below(5) {
+    message.add(random_line(edit rng, forms))
+    message.add(endings[rng.below(endings.size)])
+  }
+
+  message
 }
