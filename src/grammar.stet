@@ -6,6 +6,23 @@ import ../pattern { NumberRange, Pattern, Times }
 // context, which is a number that stands for what came just before.
 pub data Site { options: Size, contexts: Size }
 
+// Every grammar starts with the sites that put lines together into a message.
+pub const kind_site = 0
+pub const ending_site = 1
+pub const plain_byte_site = 2
+
+// The options at `kind_site`, which say what comes next. The grammar's forms follow in order.
+pub const no_line = 0
+pub const plain_line = 1
+pub const first_form = 2
+
+// The options at `ending_site`. Only a message's last line can have no ending.
+pub table Ending | spelling: Str {
+  missing        | ""
+  lf             | "\n"
+  cr_lf          | "\r\n"
+}
+
 // A digit's context is the three digits before it in its number.
 pub const digit_contexts = 1000
 
@@ -57,7 +74,7 @@ pub data Repeat { site: Size, times: Times, body: Size, next: Size }
 pub type Grammar {
   internal forms: List<Size> = [],
   internal nodes: List<Node> = [],
-  internal sites: List<Site> = [],
+  internal sites: List<Site>,
 }
 
 pub table Mistake   | description: Str {
@@ -78,7 +95,7 @@ GrammarError is Shown {
 
 // Makes a grammar from the forms that a line can take. A line takes the earliest that parses it.
 pub fn Grammar.new(forms: [Pattern]) -> Grammar fails GrammarError {
-  var grammar = Grammar {}
+  var grammar = Grammar { sites: message_sites(first_form + forms.size) }
   end = grammar.add_node(:end_of_line)
   for form, pattern in forms {
     start = grammar.compile(pattern, end) catch mistake { fail GrammarError { form, mistake } }
@@ -86,6 +103,16 @@ pub fn Grammar.new(forms: [Pattern]) -> Grammar fails GrammarError {
   }
 
   grammar
+}
+
+// A kind's context is the kind before it, an ending's is its line's kind and the ending before it,
+// and a plain byte's is the two bytes before it.
+fn message_sites(kinds: Size) -> List<Site> {
+  [
+    Site { options: kinds, contexts: kinds },
+    Site { options: Ending.all.size, contexts: kinds * Ending.all.size },
+    Site { options: 256, contexts: 256 * 256 },
+  ]
 }
 
 // Adds nodes that match the pattern and then go on to `next`, and returns the first of them.

@@ -1,0 +1,186 @@
+// Turns a message into a list of choices, and choices back into a message.
+//
+// Each line is a choice of its kind, then its own choices, and then a choice of its ending. A plain
+// line's own choices are its bytes, followed by a line feed.
+//
+// Only `replay` knows which question each choice answers. Training, encoding and decoding all go
+// through it, so they can't disagree about that.
+
+import ./grammar {
+  Ending, Grammar, Number, digit_contexts, ending_site, first_form, kind_site, no_line,
+  plain_byte_site, plain_line, round_contexts,
+}
+import ./parser { Parser, another_round, stop_repeating }
+
+// Asks for one of a site's options, of which only those from `first` to `last` are possible here.
+pub data Question { site: Size, context: Size = 0, first: Size = 0, last: Size }
+
+pub fn Question.has_one_answer(self) -> Bool { @first == @last }
+
+pub data Line { text: Str, ending: Ending }
+
+// Splits off the first line, and returns it with the text after it.
+pub fn first_line(text: Str) -> (Line, Str) {
+  (line, after) = text.cut('\n')
+  rest = after else return (Line { text: line, ending: :missing }, "")
+  if line.strip_suffix("\r") is some(bare) { return (Line { text: bare, ending: :cr_lf }, rest) }
+  (Line { text: line, ending: :lf }, rest)
+}
+
+pub fn of_message(grammar: Grammar, message: Str) -> List<Size> {
+  var choices = List<Size>(), parser = Parser.new(), rest = message
+  while not rest.is_empty() {
+    (line, after) = first_line(rest)
+    rest = after
+    kind_at = choices.size
+    choices.push(plain_line)
+    if parser.parse(grammar, line.text, edit choices) is some(form) {
+      choices[kind_at] = first_form + form
+    } else {
+      for byte in line.text.bytes { choices.push(byte) }
+      choices.push(end_of_plain_line)
+    }
+
+    choices.push(Int(line.ending))
+    if line.ending is :missing { return choices }
+  }
+
+  choices.push(no_line)
+  choices
+}
+
+const end_of_plain_line: u8 = '\n'
+
+// The message has more bytes than its caller allows.
+pub data TooLong {}
+
+// Builds a message by asking for each of its choices in turn.
+pub fn replay<E>(
+  grammar: Grammar,
+  max_size: Size,
+  answer: fn(Question) -> Size fails E,
+) -> List<u8> {
+  claim if succeeds { result.size <= max_size }
+
+  var message = List<u8>(), kind: Size = no_line, ending = Ending.missing
+  loop {
+    kind =
+      answer(Question { site: kind_site, context: kind, last: first_form + grammar.forms.size - 1 })
+    if kind == no_line { return message }
+    if kind == plain_line {
+      replay_plain_line(edit message, max_size, answer)
+    } else {
+      replay_form(grammar, kind - first_form, edit message, max_size, answer)
+    }
+
+    context = kind * Ending.all.size + Int(ending)
+    ending = Ending.all[answer(Question { site: ending_site, context, last: Ending.all.size - 1 })]
+    message.extend(ending.spelling)
+    if message.size > max_size { fail TooLong {} }
+    if ending is :missing { return message }
+  }
+}
+
+fn replay_plain_line<E>(
+  edit message: List<u8>,
+  max_size: Size,
+  answer: fn(Question) -> Size fails E,
+) {
+  var recent: u16 = 0
+  while message.size <= max_size {
+    byte = u8(answer(Question { site: plain_byte_site, context: recent, last: 255 }))
+    if byte == end_of_plain_line { return }
+    message.push(byte)
+    recent = (recent <<% 8) | byte
+  }
+
+  fail TooLong {}
+}
+
+fn replay_form<E>(
+  grammar: Grammar,
+  form: Size,
+  edit message: List<u8>,
+  max_size: Size,
+  answer: fn(Question) -> Size fails E,
+) {
+  // `rounds` has how many rounds each open repeat has made, with the innermost last.
+  var node = grammar.forms[form], rounds = List<Size>()
+  while message.size <= max_size {
+    node = match grammar.nodes[node] {
+      :end_of_line => return
+      :wording(wording) => {
+        message.extend(wording.text)
+        wording.next
+      }
+      :branch(branch) => {
+        branch.targets[answer(Question { site: branch.site, last: branch.targets.size - 1 })]
+      }
+      :names(names) => {
+        message.extend(names.list[answer(Question { site: names.site, last: names.list.size - 1 })])
+        names.next
+      }
+      :number(number) => {
+        replay_number(number, edit message, answer)
+        number.next
+      }
+      :start_repeat(repeat) => {
+        rounds.push(0)
+        repeat.next
+      }
+      :repeat(repeat) => {
+        made = rounds.pop() else panic("a repeat is only reached through its start")
+        choice = answer(Question {
+          site: repeat.site,
+          context: min(made, round_contexts - 1),
+          first: if repeat.times.max == made { stop_repeating } else { another_round },
+          last: if made < repeat.times.min { another_round } else { stop_repeating },
+        })
+
+        if choice == stop_repeating {
+          repeat.next
+        } else {
+          rounds.push(made + 1)
+          repeat.body
+        }
+      }
+    }
+  }
+
+  fail TooLong {}
+}
+
+// Only the digits that keep the number in its range are offered, so no room is spent on the others.
+fn replay_number<E>(number: Number, edit message: List<u8>, answer: fn(Question) -> Size fails E) {
+  extra_width = answer(Question { site: number.site, last: number.digits_by_width.size - 1 })
+  var value = 0
+  for place in number.digits_by_width[extra_width] {
+    digit = answer(Question {
+      site: place.site,
+      context: value % digit_contexts,
+      first: max(place.low - value * 10, 0),
+      last: min(place.high - value * 10, 9),
+    })
+
+    message.push('0' + u8(digit))
+    value = value * 10 + digit
+  }
+}
+
+// Shows `visit` each choice of the message, with the question that it answers.
+pub fn each_answer(grammar: Grammar, message: Str, visit: fn(Question, Size)) {
+  choices = of_message(grammar, message)
+  var answered = 0
+  replayed = replay(grammar, message.size, question => {
+    choice = choices[answered]
+    answered += 1
+    if not question.first <= choice <= question.last { panic("a choice wasn't among its options") }
+    if not question.has_one_answer() { visit(question, choice) }
+    choice
+  }) catch TooLong(_) {
+    panic("a message's choices made a longer message")
+  }
+
+  // The message has been rebuilt anyway, so it costs little to be sure that nothing was lost.
+  if replayed != message.bytes { panic("a message's choices made another message") }
+}
