@@ -7,7 +7,7 @@
 
 import ./choices { Question }
 import ./counts { Counts, Tally }
-import ./grammar { Site }
+import ./grammar { Grammar, Site }
 
 // Odds are fractions of this.
 const certain = 1 << 30
@@ -22,7 +22,8 @@ data SiteTables { bounds: List<u32> = [], table_at: List<Size> = [] }
 
 pub type Model { sites: List<SiteTables> }
 
-pub fn Model.new(sites: [Site], counts: Counts) -> Model {
+pub fn Model.new(grammar: Grammar, counts: Counts) -> Model {
+  sites = grammar.sites
   Model { sites: List.filled_by(sites.size, i => SiteTables.new(sites[i], counts.by_site[i])) }
 }
 

@@ -1,12 +1,12 @@
 import random
 import ../pattern { Pattern, digits, names, number, repeat, text }
 import ./choices
-import ./grammar { Grammar, plain_byte_site }
+import ./grammar { Grammar, kind_site, plain_byte_site }
 
 // The mean bits that the lines' own choices cost, after learning from the samples.
 fn mean_bits(pattern: Pattern, samples: [Text], lines: [Text]) -> F64 {
   grammar = Grammar.new([pattern])
-  model = Model.new(grammar.sites, Counts.of(grammar, samples))
+  model = Model.new(grammar, Counts.of(grammar, samples))
   var bits = 0.0
   for line in lines {
     choices.each_answer(grammar, line, (question, option) => {
@@ -65,10 +65,11 @@ test "no choice costs much over a byte more than at even odds" (counts: [Size; 6
     }
   }
 
-  model = Model.new([Site { options: 4, contexts: 4 }], Counts { by_site: [tallies] })
+  // With two forms there are four kinds of line, so even odds cost two bits.
+  model = Model.new(Grammar.new([text("A"), text("B")]), Counts { by_site: [tallies, [], []] })
   for context in 0..4 {
     for option in 0..4 {
-      expect exact_bits(model, Question { site: 0, context, last: 3 }, option) < 10.01
+      expect exact_bits(model, Question { site: kind_site, context, last: 3 }, option) < 10.01
     }
   }
 }

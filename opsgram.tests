@@ -1,0 +1,106 @@
+import random { Rng }
+import ./pattern { Pattern, digits, names, number, one_of, repeat, sequence, text }
+import ./src/plain_parser { random_forms, random_message }
+
+fn fuel_codec() -> Codec {
+  grammar = Grammar.new([
+    sequence([text("FUEL "), number(0, 99_999), text(" KG")]),
+    sequence([text("DEP "), names(["LHR", "JFK"]), text(" "), digits(2, 0, 23), digits(2, 0, 59)]),
+  ])
+
+  Codec.train(grammar, List.filled_by(50, i => "DEP LHR 09{i.zero_pad(2)}\nFUEL {50 + i}00 KG"))
+}
+
+fn random_codec(edit rng: Rng, forms: [Pattern]) -> Codec {
+  count = rng.below(8)
+  Codec.train(Grammar.new(forms), List.filled_by(count, _ => random_message(edit rng, forms)))
+}
+
+test "leading zeros, typing mistakes and line endings all come back" {
+  codec = fuel_codec()
+  messages = [
+    "",
+    "\n",
+    "\r",
+    "\r\n\n\r\r\n",
+    "FUEL 0 KG",
+    "FUEL 00000 KG",
+    "FUEL 00420 KG\n",
+    "FUEL 000420 KG",
+    "FEUL 420 KG",
+    "FUEL 420 KG ",
+    "fuel 42O kg",
+    "DEP LHR 2400",
+    "DEP JFK 0005\r\nZürich ✈\u{0}\nFUEL 1 KG\r",
+  ]
+
+  for message in messages { expect codec.decode(codec.encode(message)) == message }
+}
+
+test "every message comes back, whatever the grammar and samples" (seed: Int, noise: Text) {
+  var rng = random.new(seed)
+  forms = random_forms(edit rng)
+  codec = random_codec(edit rng, forms)
+  for _ in 0..5 {
+    message = random_message(edit rng, forms) + noise + random_message(edit rng, forms)
+    expect codec.decode(codec.encode(message)) == message
+  }
+}
+
+test "fixed wording doesn't change a packet" (amount: u16) {
+  bare = Codec.train(Grammar.new([number(0, 99_999)]), ["5200", "800"])
+  wording = "FUEL ON BOARD ".repeat(20)
+  grammar = Grammar.new([sequence([text(wording), number(0, 99_999)])])
+  wordy = Codec.train(grammar, ["{wording}5200", "{wording}800"])
+  expect wordy.encode("{wording}{amount}") == bare.encode("{amount}")
+}
+
+test "the earliest alternative is sent even where a later one would be cheaper" {
+  grammar = Grammar.new([one_of([digits(9, 0, 999_999_999), repeat(text("7"), 9, 10)])])
+  codec = Codec.train(grammar, List.filled(20, "7".repeat(10)))
+  expect codec.encode("7".repeat(10)).size == 1
+  expect codec.encode("7".repeat(9)).size == 5
+}
+
+test "an irregular line adds only its own cost to a message" {
+  codec = fuel_codec()
+  half = "DEP LHR 0915\nFUEL 5200 KG\n".repeat(10)
+  typo = "FEUL 52OO\n"
+  expect codec.encode(half + typo + half).size
+    <= codec.encode(half + half).size + codec.encode(typo).size
+}
+
+test "a packet that's cut short or added to is refused" (seed: Int, extra: u8) {
+  var rng = random.new(seed)
+  forms = random_forms(edit rng)
+  codec = random_codec(edit rng, forms)
+  packet = codec.encode(random_message(edit rng, forms))
+  for size in 0..packet.size { expect codec.decode(packet[..size]) fails :damaged }
+  expect codec.decode(packet + [extra]) fails :damaged
+}
+
+test "of all the starts of any bytes, at most one is a packet" (seed: Int) {
+  var rng = random.new(seed)
+  forms = random_forms(edit rng)
+  codec = random_codec(edit rng, forms)
+  for noise in [rng.bytes(24), List.filled(24, u8(0)), List.filled(24, u8(255))] {
+    var accepted = 0
+    for size in 0..=noise.size {
+      _ = codec.decode(noise[..size]) catch :damaged { continue }
+      accepted += 1
+    }
+
+    expect accepted <= 1
+  }
+}
+
+test "decoding stops at the caller's limit" {
+  codec = fuel_codec()
+  packet = codec.encode("FUEL 5200 KG\n")
+  expect codec.decode(packet, 13) == "FUEL 5200 KG\n"
+  expect codec.decode(packet, 12) fails :longer_than(12)
+
+  // The limit has to stop a line while it's being built.
+  endless = Codec.train(Grammar.new([repeat(text("A"), 1 << 50)]), [])
+  expect endless.decode([0xf0], 100) fails :longer_than(100)
+}
