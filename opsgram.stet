@@ -40,9 +40,14 @@ pub fn Codec.train(take grammar: Grammar, samples: [Text]) -> Codec {
 // Makes a packet of any text. Lines that don't parse travel as plain text.
 pub fn Codec.encode(self, message: Str) -> List<u8> {
   var encoder = Encoder.new()
-  choices.each_answer(@grammar, message, (question, option) => {
-    encoder.put(@model.bounds(question), option - question.first)
-  })
+  choices.each_answer(
+    @grammar,
+    message,
+    line => @model.prefers_verbatim(line),
+    (question, option) => {
+      encoder.put(@model.bounds(question), option - question.first)
+    },
+  )
 
   encoder.finish()
 }

@@ -70,6 +70,17 @@ test "an irregular line adds only its own cost to a message" {
     <= codec.encode(half + half).size + codec.encode(typo).size
 }
 
+test "plain text shrinks if it's like the samples', and hardly grows if it isn't" (noise: Text) {
+  remark = "SI AWAITING CREW FROM INBOUND FLIGHT"
+  codec = Codec.train(Grammar.new([text("MVT")]), List.filled(50, "MVT\n{remark}"))
+  expect codec.encode("MVT\n{remark}").size <= 2
+
+  strange = noise.replace("\n", "") + "東京は雪".repeat(10)
+  packet = codec.encode("MVT\n{strange}")
+  expect packet.size <= strange.size + 4
+  expect codec.decode(packet) == "MVT\n{strange}"
+}
+
 test "a packet that's cut short or added to is refused" (seed: Int, extra: u8) {
   var rng = random.new(seed)
   forms = random_forms(edit rng)

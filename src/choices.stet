@@ -1,14 +1,15 @@
 // Turns a message into a list of choices, and choices back into a message.
 //
 // Each line is a choice of its kind, then its own choices, and then a choice of its ending. A plain
-// line's own choices are its bytes, followed by a line feed.
+// line's own choices are whether it's verbatim, and then its bytes, followed by a line feed.
+// Training never makes a line verbatim, so a verbatim byte always costs exactly a byte.
 //
 // Only `replay` knows which question each choice answers. Training, encoding and decoding all go
 // through it, so they can't disagree about that.
 
 import ./grammar {
-  Ending, Grammar, Number, digit_contexts, ending_site, first_form, kind_site, no_line,
-  plain_byte_site, plain_line, round_contexts,
+  Ending, Grammar, Number, digit_contexts, ending_site, first_form, is_verbatim_site, kind_site,
+  no_line, plain_byte_site, plain_line, round_contexts, verbatim_byte_site,
 }
 import ./parser { Parser, another_round, stop_repeating }
 
@@ -27,7 +28,8 @@ pub fn first_line(text: Str) -> (Line, Str) {
   (Line { text: line, ending: :lf }, rest)
 }
 
-pub fn of_message(grammar: Grammar, message: Str) -> List<Size> {
+// `is_verbatim` is asked about each line that doesn't parse.
+pub fn of_message(grammar: Grammar, message: Str, is_verbatim: fn(Str) -> Bool) -> List<Size> {
   var choices = List<Size>(), parser = Parser.new(), rest = message
   while not rest.is_empty() {
     (line, after) = first_line(rest)
@@ -37,6 +39,7 @@ pub fn of_message(grammar: Grammar, message: Str) -> List<Size> {
     if parser.parse(grammar, line.text, edit choices) is some(form) {
       choices[kind_at] = first_form + form
     } else {
+      choices.push(Int(is_verbatim(line.text)))
       for byte in line.text.bytes { choices.push(byte) }
       choices.push(end_of_plain_line)
     }
@@ -50,6 +53,16 @@ pub fn of_message(grammar: Grammar, message: Str) -> List<Size> {
 }
 
 const end_of_plain_line: u8 = '\n'
+
+// The last two bytes of a plain line so far.
+pub type RecentBytes { both: u16 = 0 }
+
+pub fn RecentBytes.new() -> RecentBytes { RecentBytes {} }
+pub fn RecentBytes.push(edit self, byte: u8) { @both = (@both <<% 8) | byte }
+
+pub fn RecentBytes.next_question(self) -> Question {
+  Question { site: plain_byte_site, context: @both, last: 255 }
+}
 
 // The message has more bytes than its caller allows.
 pub data TooLong {}
@@ -86,12 +99,14 @@ fn replay_plain_line<E>(
   max_size: Size,
   answer: fn(Question) -> Size fails E,
 ) {
-  var recent: u16 = 0
+  is_verbatim = answer(Question { site: is_verbatim_site, last: 1 }) == 1
+  verbatim_byte = Question { site: verbatim_byte_site, last: 255 }
+  var recent = RecentBytes.new()
   while message.size <= max_size {
-    byte = u8(answer(Question { site: plain_byte_site, context: recent, last: 255 }))
+    byte = u8(answer(if is_verbatim { verbatim_byte } else { recent.next_question() }))
     if byte == end_of_plain_line { return }
     message.push(byte)
-    recent = (recent <<% 8) | byte
+    recent.push(byte)
   }
 
   fail TooLong {}
@@ -168,8 +183,13 @@ fn replay_number<E>(number: Number, edit message: List<u8>, answer: fn(Question)
 }
 
 // Shows `visit` each choice of the message, with the question that it answers.
-pub fn each_answer(grammar: Grammar, message: Str, visit: fn(Question, Size)) {
-  choices = of_message(grammar, message)
+pub fn each_answer(
+  grammar: Grammar,
+  message: Str,
+  is_verbatim: fn(Str) -> Bool,
+  visit: fn(Question, Size),
+) {
+  choices = of_message(grammar, message, is_verbatim)
   var answered = 0
   replayed = replay(grammar, message.size, question => {
     choice = choices[answered]

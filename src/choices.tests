@@ -6,21 +6,29 @@ fn delay_grammar() -> Grammar {
   Grammar.new([text("MVT"), sequence([text("DL "), names(["WX", "ATC"]), number(0, 999)])])
 }
 
-fn choices_in(message: Str) -> List<Size> { of_message(delay_grammar(), message) }
+fn is_foreign(line: Str) -> Bool { not line.is_ascii() }
+
+fn choices_in(message: Str) -> List<Size> { of_message(delay_grammar(), message, is_foreign) }
 
 test choices_in {
   ""                => [0]
   "MVT"             => [2, 0]
   "MVT\n"           => [2, 1, 0]
   "MVT\r\nDL ATC07" => [2, 2, 3, 1, 1, 0, 7, 0]
-  "\n"              => [1, 10, 1, 0]
-  "MVT\nA\r\r\nMVT" => [2, 1, 1, 65, 13, 10, 2, 2, 0]
+  "\n"              => [1, 0, 10, 1, 0]
+  "é"               => [1, 1, 195, 169, 10, 0]
+  "MVT\nA\r\r\nMVT" => [2, 1, 1, 0, 65, 13, 10, 2, 2, 0]
 }
 
 // The first and last option of each question that has more than one.
 fn options_offered(grammar: Grammar, message: Str) -> List<(Size, Size)> {
   var offered = List<(Size, Size)>()
-  each_answer(grammar, message, (question, _) => offered.push((question.first, question.last)))
+  each_answer(
+    grammar,
+    message,
+    is_foreign,
+    (question, _) => offered.push((question.first, question.last)),
+  )
   offered[1..offered.size - 1]
 }
 
@@ -37,7 +45,7 @@ test "choices make the message that they came from, unless it's too long" (seed:
   forms = random_forms(edit rng)
   grammar = Grammar.new(forms)
   message = random_message(edit rng, forms) + noise
-  choices = of_message(grammar, message)
+  choices = of_message(grammar, message, is_foreign)
 
   var left = choices.reversed()
   expect replay(grammar, message.size, _ => left.pop() else panic("too few")) == message.bytes
@@ -55,10 +63,10 @@ test "a line's choices don't depend on the lines around it" (seed: Int) {
   grammar = Grammar.new(forms)
   for _ in 0..6 {
     line: Text = if rng.chance(0.3) { "??" } else { random_line(edit rng, forms) }
-    alone = of_message(grammar, "{line}\n")
+    alone = of_message(grammar, "{line}\n", is_foreign)
     message.add("{line}\n")
     expected.extend(alone[..alone.size - 1])
   }
 
-  expect of_message(grammar, message) == expected + [no_line]
+  expect of_message(grammar, message, is_foreign) == expected + [no_line]
 }

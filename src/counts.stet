@@ -12,9 +12,12 @@ pub data Counts { by_site: List<List<Tally>> }
 pub fn Counts.of(grammar: Grammar, samples: [Text]) -> Counts {
   var seen = List.filled(grammar.sites.size, Map<(Size, Size), Int>())
   for sample in samples {
-    choices.each_answer(grammar, sample, (question, option) => {
-      seen[question.site].increment((question.context, option))
-    })
+    choices.each_answer(
+      grammar,
+      sample,
+      _ => false,
+      (question, option) => { seen[question.site].increment((question.context, option)) },
+    )
   }
 
   Counts { by_site: seen.map(sorted_tallies) }

@@ -9,7 +9,9 @@ pub data Site { options: Size, contexts: Size }
 // Every grammar starts with the sites that put lines together into a message.
 pub const kind_site = 0
 pub const ending_site = 1
-pub const plain_byte_site = 2
+pub const is_verbatim_site = 2
+pub const verbatim_byte_site = 3
+pub const plain_byte_site = 4
 
 // The options at `kind_site`, which say what comes next. The grammar's forms follow in order.
 pub const no_line = 0
@@ -111,6 +113,8 @@ fn message_sites(kinds: Size) -> List<Site> {
   [
     Site { options: kinds, contexts: kinds },
     Site { options: Ending.all.size, contexts: kinds * Ending.all.size },
+    Site { options: 2, contexts: 1 },
+    Site { options: 256, contexts: 1 },
     Site { options: 256, contexts: 256 * 256 },
   ]
 }

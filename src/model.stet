@@ -5,7 +5,7 @@
 // chance runs in the minutes of a time aren't. It's all in integers, since both ends of a link have
 // to get exactly the same shares.
 
-import ./choices { Question }
+import ./choices { Question, RecentBytes }
 import ./counts { Counts, Tally }
 import ./grammar { Grammar, Site }
 
@@ -32,6 +32,19 @@ pub inline fn Model.bounds(self, question: Question) -> [u32] {
   tables = @sites[question.site]
   start = tables.table_at.get(question.context) else 0
   tables.bounds[start + question.first..start + question.last + 2]
+}
+
+// Whether a plain line is so unlike those in the samples that their odds would make it longer.
+pub fn Model.prefers_verbatim(self, line: Str) -> Bool {
+  var cost = 0, recent = RecentBytes.new()
+  for byte in line.bytes {
+    bounds = @bounds(recent.next_question())
+    cost += scaled_log2(bounds[256]) - scaled_log2(bounds[Int(byte) + 1] - bounds[byte])
+    recent.push(byte)
+  }
+
+  // Saying that a line is verbatim can itself cost a byte.
+  (cost >> log_fraction_bits) > 8 * (line.size + 1)
 }
 
 fn SiteTables.new(site: Site, tallies: [Tally]) -> SiteTables {
@@ -108,14 +121,16 @@ fn best_prior_weight(tallies: [Tally], prior: [Int]) -> Int {
   1 << (costs.find_min_by(cost => cost) else panic("there are always weights to try"))
 }
 
-// The base-2 logarithm, in units of 1/4096.
+const log_fraction_bits = 12
+
+// The base-2 logarithm, with `log_fraction_bits` bits after the point.
 fn scaled_log2(number: u32) -> Int {
   require number > 0
 
   // The mantissa is from 1 up to 2, with 31 bits after the point. Each squaring gives another bit.
   var log = u64(number).bit_width() - 1
   var mantissa = u64(number) << (31 - log)
-  for _ in 0..12 {
+  for _ in 0..log_fraction_bits {
     mantissa = (mantissa * mantissa) >> 31
     bit = Int(mantissa >> 32)
     log = 2 * log + bit

@@ -9,9 +9,14 @@ fn mean_bits(pattern: Pattern, samples: [Text], lines: [Text]) -> F64 {
   model = Model.new(grammar, Counts.of(grammar, samples))
   var bits = 0.0
   for line in lines {
-    choices.each_answer(grammar, line, (question, option) => {
-      if question.site >= plain_byte_site { bits += exact_bits(model, question, option) }
-    })
+    choices.each_answer(
+      grammar,
+      line,
+      _ => false,
+      (question, option) => {
+        if question.site >= plain_byte_site { bits += exact_bits(model, question, option) }
+      },
+    )
   }
 
   bits / F64(lines.size)
@@ -66,7 +71,8 @@ test "no choice costs much over a byte more than at even odds" (counts: [Size; 6
   }
 
   // With two forms there are four kinds of line, so even odds cost two bits.
-  model = Model.new(Grammar.new([text("A"), text("B")]), Counts { by_site: [tallies, [], []] })
+  model =
+    Model.new(Grammar.new([text("A"), text("B")]), Counts { by_site: [tallies, [], [], [], []] })
   for context in 0..4 {
     for option in 0..4 {
       expect exact_bits(model, Question { site: kind_site, context, last: 3 }, option) < 10.01
