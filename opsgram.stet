@@ -11,14 +11,16 @@ import ./src/counts { Counts }
 import ./src/grammar as grammars
 import ./src/model { Model }
 import ./src/range_coder { Damaged, Decoder, Encoder }
+import ./src/saved
 
 pub type Grammar = grammars.Grammar
 pub type GrammarError = grammars.GrammarError
 pub type Mistake = grammars.Mistake
+pub type LoadError = saved.LoadError
 
 // A grammar and the frequencies of its choices. Using a codec never changes it, so packets can be
 // lost or reordered without harming the others.
-pub type Codec { grammar: Grammar, model: Model }
+pub type Codec { grammar: Grammar, counts: Counts, model: Model }
 
 pub type DecodeError = damaged | longer_than(Size)
 
@@ -33,9 +35,27 @@ DecodeError is Shown {
 
 // Learns from whole messages. The same grammar and samples, in any order, give the same codec.
 pub fn Codec.train(take grammar: Grammar, samples: [Text]) -> Codec {
-  model = Model.new(grammar, Counts.of(grammar, samples))
-  Codec { grammar, model }
+  counts = Counts.of(grammar, samples)
+  Codec.of_counts(grammar, counts)
 }
+
+// Returns what the codec learned, for `load` at the other end of the link.
+pub fn Codec.save(self) -> List<u8> { saved.write(@grammar, @counts) }
+
+// Restores a saved codec, given the grammar that it was trained with.
+pub fn Codec.load(take grammar: Grammar, saved_model: [u8]) -> Codec fails LoadError {
+  counts = saved.read(grammar, saved_model)
+  Codec.of_counts(grammar, counts)
+}
+
+fn Codec.of_counts(take grammar: Grammar, take counts: Counts) -> Codec {
+  model = Model.new(grammar, counts)
+  Codec { grammar, counts, model }
+}
+
+// A checksum of the grammar and what was learned. A packet doesn't say which codec made it, so the
+// two ends of a link should compare these once, before they send any.
+pub fn Codec.fingerprint(self) -> u32 { saved.checksum(@grammar, @counts) }
 
 // Makes a packet of any text. Lines that don't parse travel as plain text.
 pub fn Codec.encode(self, message: Str) -> List<u8> {

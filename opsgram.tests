@@ -115,3 +115,21 @@ test "decoding stops at the caller's limit" {
   endless = Codec.train(Grammar.new([repeat(text("A"), 1 << 50)]), [])
   expect endless.decode([0xf0], 100) fails :longer_than(100)
 }
+
+test "a loaded codec makes and reads the same packets" (seed: Int) {
+  var rng = random.new(seed)
+  forms = random_forms(edit rng)
+  sender = random_codec(edit rng, forms)
+  receiver = Codec.load(Grammar.new(forms), sender.save())
+  message = random_message(edit rng, forms)
+  expect receiver.fingerprint() == sender.fingerprint()
+  expect receiver.encode(message) == sender.encode(message)
+  expect receiver.decode(sender.encode(message)) == message
+}
+
+test "a fingerprint depends on the samples, but not on their order" {
+  grammar = Grammar.new([number(0, 99)])
+  fingerprint = Codec.train(grammar, ["1", "22", "X"]).fingerprint()
+  expect Codec.train(grammar, ["X", "22", "1"]).fingerprint() == fingerprint
+  expect Codec.train(grammar, ["1", "23", "X"]).fingerprint() != fingerprint
+}

@@ -1,6 +1,7 @@
 // Checks a caller's patterns, and compiles them into a graph of nodes.
 
 import ../pattern { NumberRange, Pattern, Times }
+import ./digest
 
 // A site is a place where a choice is made, and has frequencies of its own. They depend on a
 // context, which is a number that stands for what came just before.
@@ -74,6 +75,7 @@ pub data Repeat { site: Size, times: Times, body: Size, next: Size }
 
 // `forms` has the first node of each form that a line can take.
 pub type Grammar {
+  internal digest: u32,
   internal forms: List<Size> = [],
   internal nodes: List<Node> = [],
   internal sites: List<Site>,
@@ -97,7 +99,11 @@ GrammarError is Shown {
 
 // Makes a grammar from the forms that a line can take. A line takes the earliest that parses it.
 pub fn Grammar.new(forms: [Pattern]) -> Grammar fails GrammarError {
-  var grammar = Grammar { sites: message_sites(first_form + forms.size) }
+  var grammar = Grammar {
+    digest: digest.of_forms(forms),
+    sites: message_sites(first_form + forms.size),
+  }
+
   end = grammar.add_node(:end_of_line)
   for form, pattern in forms {
     start = grammar.compile(pattern, end) catch mistake { fail GrammarError { form, mistake } }

@@ -1,0 +1,80 @@
+import ../pattern { Pattern, digits, names, number, one_of, repeat, sequence, text }
+import ./model { Model }
+
+fn airports() -> Grammar { Grammar.new([names(["LHR", "JFK"])]) }
+
+fn with_checksum(contents: [u8]) -> List<u8> { contents + crc.crc32(0, contents).le_bytes() }
+
+test "counts come back, and any damage is noticed" {
+  grammar = airports()
+  counts = Counts.of(grammar, ["LHR\nJFK", "LHR", "LGW"])
+  saved = write(grammar, counts)
+  expect read(grammar, saved) == counts
+
+  for at in 0..saved.size {
+    var changed = copy saved
+    changed[at] ^= 0x10
+    for damaged in [changed[..], saved[..at]] {
+      if at < 4 {
+        expect read(grammar, damaged) fails :not_a_model
+      } else {
+        expect read(grammar, damaged) fails :damaged
+      }
+    }
+  }
+}
+
+test "a model is refused by every other grammar" {
+  a = text("A")
+  patterns = [
+    a,
+    text("B"),
+    names(["A", "BC"]),
+    names(["AB", "C"]),
+    names(["BC", "A"]),
+    one_of([a, a]),
+    sequence([a, a]),
+    repeat(a),
+    repeat(a, 1),
+    repeat(a, 0, 0),
+    number(10, 98),
+    number(10, 99),
+    number(11, 99),
+    digits(2, 10, 99),
+  ]
+
+  grammars = patterns.map(pattern => Grammar.new([pattern]))
+  for i, trained in grammars {
+    saved = write(trained, Counts.of(trained, []))
+    for j, other in grammars {
+      if i != j { expect read(other, saved) fails :other_grammar }
+    }
+  }
+}
+
+// A saved model with a good checksum, whose first site has these contexts, options and counts.
+fn forged(tallies: [[Int; 3]], extra: [u8] = []) -> List<u8> {
+  grammar = airports()
+  var out = concat([magic, grammar.digest.le_bytes()])
+  leb128.put(edit out, u64(tallies.size))
+  for tally in tallies {
+    for value in tally { leb128.put(edit out, u64.wrap(value)) }
+  }
+
+  out.grow_by(grammar.sites.size - 1, 0)
+  with_checksum(out + extra)
+}
+
+test "impossible counts are refused even with a good checksum" {
+  grammar = airports()
+  expect Model.new(grammar, read(grammar, forged([[0, 0, 1], [2, 2, 1 << 55]]))) succeeds
+  expect read(grammar, forged([[3, 0, 1]])) fails :damaged
+  expect read(grammar, forged([[0, 3, 1]])) fails :damaged
+  expect read(grammar, forged([[0, 0, 0]])) fails :damaged
+  expect read(grammar, forged([[0, 0, -1]])) fails :damaged
+  expect read(grammar, forged([[0, 1, 1], [0, 1, 1]])) fails :damaged
+  expect read(grammar, forged([[1, 0, 1], [0, 1, 1]])) fails :damaged
+  expect read(grammar, forged([[0, 0, 1 << 55], [0, 1, 1 << 55], [0, 2, 1]])) fails :damaged
+  expect read(grammar, forged([], [0])) fails :damaged
+  expect read(grammar, with_checksum(magic)) fails :damaged
+}
