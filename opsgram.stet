@@ -10,6 +10,7 @@ import ./src/choices { TooLong }
 import ./src/counts { Counts }
 import ./src/grammar as grammars
 import ./src/model { Model }
+import ./src/parser { Parser }
 import ./src/range_coder { Damaged, Decoder, Encoder }
 import ./src/saved
 
@@ -91,4 +92,22 @@ pub fn Codec.decode(self, packet: [u8], max_size: Size = system.default_decode_l
 
   decoder.finish() catch Damaged(_) { fail :damaged }
   message.into_text() else fail :damaged
+}
+
+// A line without its ending. `form` is a position in the grammar's forms, or none for plain text.
+pub data Line { text: Str, form: Size? }
+
+// Says how each line of a message would travel. This shows what a grammar doesn't cover yet.
+pub fn Codec.classify(self, message: Str) -> List<Line> {
+  from message
+
+  var lines = List<Line>(), parser = Parser.new(), unused = List<Size>(), rest = message
+  while not rest.is_empty() {
+    (line, after) = choices.first_line(rest)
+    rest = after
+    lines.push(Line { text: line.text, form: parser.parse(@grammar, line.text, edit unused) })
+    unused.clear()
+  }
+
+  lines
 }

@@ -133,3 +133,12 @@ test "a fingerprint depends on the samples, but not on their order" {
   expect Codec.train(grammar, ["X", "22", "1"]).fingerprint() == fingerprint
   expect Codec.train(grammar, ["1", "23", "X"]).fingerprint() != fingerprint
 }
+
+test "only the irregular lines of a message are plain" {
+  expect fuel_codec().classify("DEP JFK 0005\r\nFEUL 1 KG\n\nFUEL 01 KG\n") == [
+    Line { text: "DEP JFK 0005", form: 1 },
+    Line { text: "FEUL 1 KG", form: none },
+    Line { text: "", form: none },
+    Line { text: "FUEL 01 KG", form: 0 },
+  ]
+}
