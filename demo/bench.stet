@@ -48,4 +48,7 @@ fn main() {
   line = "A".repeat(1_000_000)
   measure("an ambiguous line that parses", words, [], [line])
   measure("the same with a typo at its end", words, [], [line + "!"])
+
+  bounded = Grammar.new([repeat(repeat(text("A"), 1, 100), 1, 100)])
+  measure("a line that's just too long for nested repeats", bounded, [], ["A".repeat(10_001)])
 }

@@ -10,14 +10,19 @@ pub const another_round = 0
 pub const stop_repeating = 1
 
 // All that decides whether the rest of a line parses. `quota` is that of the innermost repeat.
-data State { node: Size, at: Size, quota: QuotaId }
+data State { node: Size, at: Size, quota: Quota }
+
+// The rounds that a repeat still needs and still allows, and the quota of the repeat around it.
+data Quota { needed: Size, allowed: Int, outer: QuotaId }
 
 // A position in the parser's `quotas`. Equal quotas have the same one.
 type QuotaId = Int
-const outside_repeats = -1
 
-// The rounds that a repeat still needs and still allows, and the quota of the repeat around it.
-data Quota { needed: Size, allowed: Size?, outer: QuotaId }
+const unlimited = Int.max_value()
+
+// The quota outside every repeat, which has an id without being stored.
+const no_quota_id = -1
+const no_quota = Quota { needed: 0, allowed: 0, outer: no_quota_id }
 
 // A choice on the path that's being tried. Its first `tried` options have been taken or ruled out.
 data Fork { state: State, tried: Size = 0 }
@@ -25,10 +30,11 @@ data Fork { state: State, tried: Size = 0 }
 // An option that fits the line, and where it leads.
 data Move { option: Size, to: State }
 
-// A parser only holds working memory, which it reuses from line to line.
+// A parser only holds working memory, which it reuses from line to line. `dead_ends` has the most
+// rounds that were allowed when a state failed, since with fewer it would fail too.
 pub type Parser {
   path: List<Fork> = [],
-  dead_ends: Set<State> = Set(),
+  dead_ends: Map<State, Int> = Map(),
   quotas: List<Quota> = [],
   quota_ids: Map<Quota, QuotaId> = Map(),
 }
@@ -63,7 +69,7 @@ fn Parser.add_choices(self, grammar: Grammar, line: [u8], edit choices: List<Siz
 }
 
 fn Parser.search(edit self, grammar: Grammar, line: [u8], start: Size) -> Bool {
-  var state = State { node: start, at: 0, quota: outside_repeats }
+  var state = State { node: start, at: 0, quota: no_quota }
   loop {
     match grammar.nodes[state.node] {
       :end_of_line => if state.at == line.size { return true }
@@ -72,12 +78,18 @@ fn Parser.search(edit self, grammar: Grammar, line: [u8], start: Size) -> Bool {
         continue
       }
       :start_repeat(repeat) => {
-        quota = Quota { needed: repeat.times.min, allowed: repeat.times.max, outer: state.quota }
-        state = State { ..state, node: repeat.next, quota: @id_of(quota, line.size - state.at) }
+        outer = @id_of(state.quota)
+        state.quota = Quota {
+          needed: repeat.times.min,
+          allowed: repeat.times.max else unlimited,
+          outer,
+        }
+
+        state.node = repeat.next
         continue
       }
       :branch(_) | :names(_) | :number(_) | :repeat(_) => {
-        if @dead_ends.is_empty() or not @dead_ends.has(state) { @path.push(Fork { state }) }
+        if not @is_dead_end(state) { @path.push(Fork { state }) }
       }
     }
 
@@ -106,8 +118,13 @@ fn Parser.take_next_option(edit self, grammar: Grammar, line: [u8]) -> State? {
     }
 
     // If no option fitted at all, finding that again is quicker than remembering it.
-    if tried > 0 { @dead_ends.add(state) }
+    if tried > 0 { @dead_ends[state.without_allowance()] = state.quota.allowed }
   }
+}
+
+fn Parser.is_dead_end(self, state: State) -> Bool {
+  if @dead_ends.is_empty() { return false }
+  @dead_ends.get(state.without_allowance()) is some(allowed) and state.quota.allowed <= allowed
 }
 
 fn next_name(names: Names, line: [u8], state: State, tried: Size) -> Move? {
@@ -138,26 +155,36 @@ fn next_number(number: Number, line: [u8], state: State, tried: Size) -> Move? {
   Move { option: max_width - width, to: state.advance(number.next, width) }
 }
 
-fn Parser.next_round(edit self, repeat: Repeat, line: [u8], state: State, tried: Size) -> Move? {
-  Quota { needed, allowed, outer } = @quotas[state.quota]
-  if tried <= another_round and allowed != 0 {
-    left = Quota { needed: max(needed - 1, 0), allowed: allowed.map(rounds => rounds - 1), outer }
-    quota = @id_of(left, line.size - state.at)
+fn Parser.next_round(self, repeat: Repeat, line: [u8], state: State, tried: Size) -> Move? {
+  Quota { needed, allowed, outer } = state.quota
+  if tried <= another_round and allowed > 0 {
+    // Each round takes a byte or more. Forgetting a limit that's out of reach makes more states
+    // equal.
+    is_out_of_reach = allowed > line.size - state.at
+    quota = Quota {
+      needed: max(needed - 1, 0),
+      allowed: if is_out_of_reach { unlimited } else { allowed - 1 },
+      outer,
+    }
+
     Move { option: another_round, to: State { ..state, node: repeat.body, quota } }
   } else if tried <= stop_repeating and needed == 0 {
-    Move { option: stop_repeating, to: State { ..state, node: repeat.next, quota: outer } }
+    quota = if outer == no_quota_id { no_quota } else { @quotas[outer] }
+    Move { option: stop_repeating, to: State { ..state, node: repeat.next, quota } }
   } else {
     none
   }
 }
 
-fn Parser.id_of(edit self, take quota: Quota, bytes_left: Size) -> QuotaId {
-  // Each round takes at least a byte. Forgetting a limit that's out of reach makes more states
-  // equal.
-  if quota.allowed is some(rounds) and rounds >= bytes_left { quota.allowed = none }
+fn Parser.id_of(edit self, quota: Quota) -> QuotaId {
+  if quota == no_quota { return no_quota_id }
   id = @quota_ids.get_or_insert(quota, @quotas.size)
   if id == @quotas.size { @quotas.push(quota) }
   id
+}
+
+fn State.without_allowance(self) -> State {
+  State { ..self, quota: Quota { ..@quota, allowed: 0 } }
 }
 
 fn State.advance(self, node: Size, bytes: Size) -> State { State { ..self, node, at: @at + bytes } }

@@ -60,6 +60,19 @@ test "an ambiguous grammar doesn't take exponential time" {
   expect choices_in(sequence(List.filled(100, optional(a))), line) is none
 }
 
+test "the limits of nested repeats don't multiply the search" {
+  grammar = Grammar.new([repeat(repeat(text("A"), 1, 30), 1, 30)])
+  var parser = Parser.new()
+  expect parser.form_and_choices(grammar, "A".repeat(900)) is not none
+  expect parser.form_and_choices(grammar, "A".repeat(901)) is none
+  expect parser.dead_ends.size <= 4 * 901
+}
+
+test "a dead end is tried again if more rounds are left" {
+  words = repeat(names(["A", "AA", "B"]), 0, 3)
+  expect choices_in(words, "AABB") == [0, 1, 0, 2, 0, 2, 1]
+}
+
 test "a long line doesn't overflow the stack" {
   expect choices_in(repeat(text("A")), "A".repeat(200_000))?.size == 200_001
 }
