@@ -22,6 +22,10 @@ pub data Line { text: Str, ending: Ending }
 
 // Splits off the first line, and returns it with the text after it.
 pub fn first_line(text: Str) -> (Line, Str) {
+  claim result.0.text.bytes + result.0.ending.spelling.bytes + result.1.bytes == text.bytes
+  claim not result.0.text.has('\n')
+  claim if result.0.ending is :missing { result.1.is_empty() }
+
   (line, after) = text.cut('\n')
   rest = after else return (Line { text: line, ending: :missing }, "")
   if line.strip_suffix("\r") is some(bare) { return (Line { text: bare, ending: :cr_lf }, rest) }
