@@ -110,6 +110,7 @@ test "decoding stops at the caller's limit" {
   packet = codec.encode("FUEL 5200 KG\n")
   expect codec.decode(packet, 13) == "FUEL 5200 KG\n"
   expect codec.decode(packet, 12) fails :longer_than(12)
+  expect "{DecodeError.longer_than(12)}" == "the message is longer than max_size, which is 12 bytes"
 
   // The limit has to stop a line while it's being built.
   endless = Codec.train(Grammar.new([repeat(text("A"), 1 << 50)]), [])

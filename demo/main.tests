@@ -11,3 +11,11 @@ test "ordinary messages take a few bytes, and all come back" {
   expect sizes.all(size => size <= 8)
   expect sizes.sum() <= 5 * sizes.size
 }
+
+// The two ends of a link may run different builds. If these change, so must the version in a saved
+// model's first bytes.
+test "the wire format doesn't change" {
+  trained = Codec.train(airline.grammar(), traffic.messages(1, 2000))
+  packets = examples.map(message => codec.hex(trained.encode(message)))
+  expect packets == ["099efdc03510", "5c6009", "b557b704c0488c2bcc"]
+}
