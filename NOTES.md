@@ -17,3 +17,14 @@
 4. Fixed wording costs nothing, and an ordinary message takes only a few bytes.
 5. A packet that was cut short, or has bytes added to its end, is refused and never misread.
 6. No message or packet crashes or hangs the codec.
+
+## Other rules
+- Matching is exact. A change of case, a space at the end or a stray CR makes a line irregular.
+- A blank line is irregular unless a form matches it. A message's last line ending doesn't start one.
+- A number with more digits than its pattern allows doesn't parse, even if the extra ones are zeros.
+- Numbers have no sign, and a range below zero is refused. Write the sign as `optional(text("-"))`.
+- A grammar is also refused if it has an empty range or list of options, a width too narrow for its
+  range, a line feed in its wording, or a repeat whose limits cross or whose part can be empty.
+- A grammar with no forms and a codec with no samples both work. So does any choice that the samples
+  never made.
+- A message is UTF-8 text, and a packet that decodes to anything else is damaged.
