@@ -1,0 +1,65 @@
+// The two ends of a link may run different builds. The first build of format OPG1 wrote every byte
+// here, so don't regenerate them. If they have to change, so must the version in a saved model.
+
+import codec { from_hex, hex }
+import opsgram { Codec, Grammar }
+import opsgram/pattern { digits, names, number, one_of, optional, repeat, sequence, text }
+
+// This has every kind of pattern.
+fn grammar() -> Grammar {
+  Grammar.new([
+    sequence([text("DEP "), names(["LHR", "JFK", "SIN"]), optional(text(" LATE"))]),
+    sequence([text("DL"), repeat(sequence([text(" "), digits(2, 0, 99)]), 1, 3)]),
+    sequence([one_of([text("FUEL "), text("UPLIFT ")]), number(5, 1200)]),
+  ])
+}
+
+const samples: List<Text> = [
+  "DEP LHR\r\nFUEL 0640\r\nSI BAGS",
+  "DEP LHR LATE\r\nDL 93 81\r\nSI BAGS",
+  "DEP JFK\nFUEL 0650\n",
+]
+
+const saved_model: Text = "4f504731637f1c1b06000203020301020402030101040001040101060500020601010602"
+  + "020b02010d01010e0201010000020008005302534902c2404102c782015302c184014702d38e010a02a092014202c9"
+  + "a601200202000001000102020000020001010208010109030102000801000901000201000102010100000000000002"
+  + "400001410001020604010605010100060201000002010003020100000228b804cc"
+
+fn loaded() -> Codec {
+  Codec.load(grammar(), from_hex(saved_model) else panic("it's all hex"))
+}
+
+test "an earlier build's model loads, and is what this build would save" {
+  expect loaded().fingerprint() == 3_422_861_352
+  expect hex(loaded().save()) == saved_model
+  expect hex(Codec.train(grammar(), samples).save()) == saved_model
+}
+
+test "an earlier build's packets are read, and are what this build would send" {
+  packets = [
+    ("", "00"),
+    ("\n", "14d7"),
+    ("\r\n", "1510"),
+    ("DEP LHR", "47"),
+    ("DEP LHR\n", "4898"),
+    ("DEP LHR\r\n", "523f"),
+    ("DEP SIN LATE\r\nDL 93 07 81\nUPLIFT 1200", "b17ee629067b"),
+    ("FUEL 5", "eb67"),
+    ("FUEL 0005", "efb7ed"),
+    // A plain line that's spelled by the learned odds.
+    ("SI BAGS", "1de1"),
+    ("DEP LHR\r\nSI BAGS\r\nFUEL 0640", "5449791d"),
+    // A verbatim line.
+    ("東京は雪", "28dae44ba6df913d36ca45adcb686a"),
+    ("DEP LHR\r\n東京は雪\r\nFUEL 0640", "54ef968bdd6a683e0223a963f07c9344"),
+    // A stray CR.
+    ("DEP LHR\r\r\n", "26a92c620031616ec471a8"),
+  ]
+
+  for current in [loaded(), Codec.train(grammar(), samples)] {
+    for (message, packet) in packets {
+      expect hex(current.encode(message)) == packet
+      expect current.decode(from_hex(packet) else panic("it's all hex")) == message
+    }
+  }
+}
