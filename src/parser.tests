@@ -1,6 +1,7 @@
 import random
 import ../pattern { Pattern, digits, names, number, one_of, optional, repeat, sequence, text }
 import ./plain_parser { plain_parse, random_forms, random_line }
+import ./table_parser { near_match, nested_repeats, table_parse }
 
 fn Parser.form_and_choices(edit self, grammar: Grammar, line: Str) -> (Size, List<Size>)? {
   var choices = List<Size>()
@@ -86,5 +87,42 @@ test "the parser agrees with a plain one" (seed: Int) {
     whole_line = random_line(edit rng, forms)
     line = whole_line.first_bytes(12)
     expect parser.form_and_choices(grammar, line) == plain_parse(forms, line)
+    expect table_parse(forms, line) == plain_parse(forms, line)
+    expect parser.form_and_choices(grammar, whole_line) == table_parse(forms, whole_line)
   }
+}
+
+test "the earliest alternatives are chosen all along a long line" (seed: Int) {
+  var rng = random.new(seed), parser = Parser.new()
+  fields = List.filled_by(12, _ => one_of(random_forms(edit rng)))
+
+  // The first form can only be ruled out near the line's end.
+  forms = [sequence(fields + [text("A")]), sequence(fields)]
+  grammar = Grammar.new(forms)
+  for _ in 0..2 {
+    line = random_line(edit rng, forms)
+    expect parser.form_and_choices(grammar, line) == table_parse(forms, line)
+  }
+}
+
+test "dead ends and quotas never hide the earliest reading of nested repeats" {
+  set_time_limit(120s)
+
+  var rng = random.new(1), parsed_lines = 0, refused_lines = 0
+  for i in 0..200 {
+    forms = [nested_repeats(edit rng, 1 + i % 3)]
+    grammar = Grammar.new(forms)
+    var parser = Parser.new()
+    for typo in ["", "", "", "0"] {
+      whole_line = near_match(edit rng, forms[0])
+      line = whole_line.first_bytes(160) + typo
+      parsed = parser.form_and_choices(grammar, line)
+      expect parsed == table_parse(forms, line)
+      if line.size < 40 or parser.dead_ends.size < 20 { continue }
+      if parsed is none { refused_lines += 1 } else { parsed_lines += 1 }
+    }
+  }
+
+  // Plenty of the lines were long, and made the search turn back often.
+  expect parsed_lines >= 50 and refused_lines >= 50
 }
