@@ -7,6 +7,8 @@
 // The shares are given as `bounds`, which have to rise, and needn't start at 0. Symbol i has the
 // share from `bounds[i]` to `bounds[i + 1]`.
 
+part interval
+
 // The coder works on the next seven bytes of the fraction, which leaves room for a carry.
 const window_bytes = 7
 const window = 1 << 56
@@ -14,44 +16,95 @@ const window = 1 << 56
 // A byte leaves the window when the interval is narrower than this.
 const min_width = 1 << 48
 
-// The interval starts at `low` in the window, after the bytes in `packet`.
-pub type Encoder { low: Int = 0, width: Int = window, packet: List<u8> = [] }
+type InWindow = Int where 0 <= it < window
+type Width = Int where 0 < it <= window
 
-pub fn Encoder.new() -> Encoder { Encoder {} }
+// The interval starts at `low` in the window, after the bytes in `packet`.
+pub type Encoder { low: InWindow = 0, width: Width = window, packet: List<u8> = [] }
+
+pub spec fn Encoder.interval(self) -> Interval {
+  Interval { low: big_endian(@packet) * window + @low, width: @width, shifted: @packet.size }
+}
+
+pub fn Encoder.new() -> Encoder {
+  claim result.interval() == Interval {}
+
+  Encoder {}
+}
 
 pub inline fn Encoder.put(edit self, bounds: [u32], symbol: Size) {
   require symbol + 1 < bounds.size, bounds[symbol] < bounds[symbol + 1]
+  proved require @interval().is_valid(), rises(bounds)
+  claim @interval() == (old self).interval().narrowed(bounds, symbol)
 
+  spec share = @interval().share(bounds, symbol)
   base = bounds[0]
   unit = @width / (bounds[bounds.size - 1] - base)
   @raise(unit * (bounds[symbol] - base))
   @width = unit * (bounds[symbol + 1] - bounds[symbol])
+  prove @interval() == share
   while @width < min_width {
+    invariant @interval().zoomed() == share.zoomed()
+
+    spec before = @interval()
     @shift()
     @width <<= 8
+    prove @interval() == before.with_next_digit()
   }
 }
 
 pub fn Encoder.finish(take self) -> List<u8> {
+  proved require @interval().is_valid()
+  claim @interval().ends_as(result)
+
+  spec last = @interval()
+  prove last.low % window == @low
   tail = shortest_tail(@low, @width)
   @raise(tail.offset)
-  for _ in 0..tail.size { @shift() }
+  for done in 0..tail.size {
+    invariant @packet.size == last.shifted + done
+    invariant @interval().low
+      == (last.low + tail.offset) * if done == 0 { 1 } else if done == 1 { 256 } else { 65536 }
+
+    @shift()
+  }
+
+  proof digits_past_the_end(@packet, window_bytes - tail.size)
+  prove pow256(5) == 1 << 40 and pow256(6) == 1 << 48 and pow256(7) == 1 << 56
   @packet
 }
 
 // Raises the bottom of the interval, and carries into the bytes that have left the window.
-inline fn Encoder.raise(edit self, amount: Int) {
-  @low += amount
-  if @low < window { return }
+inline fn Encoder.raise(edit self, amount: InWindow) {
+  // The fraction stays below 1, so a carry never runs off the packet's start.
+  proved require @interval().low + amount < pow256(@packet.size) * window
+  claim @interval() == Interval { ..(old self).interval(), low: (old self).interval().low + amount }
 
-  @low -= window
-  for at in reverse 0..@packet.size {
-    @packet[at] = @packet[at] +% 1
-    if @packet[at] != 0 { break }
+  raised = @low + amount
+  @low = raised % window
+  if raised >= window { carry(edit @packet) }
+}
+
+inline fn carry(edit packet: List<u8>) {
+  proved require big_endian(packet) + 1 < pow256(packet.size)
+  claim packet.size == old packet.size and big_endian(packet) == big_endian(old packet) + 1
+
+  for at in reverse 0..packet.size {
+    invariant packet.size == old packet.size and packet[..at] == (old packet)[..at]
+    invariant every i in at..packet.size { packet[i] == 0 and (old packet)[i] == 255 }
+    invariant big_endian((old packet)[..at]) + 1 < pow256(at)
+
+    packet[at] = packet[at] +% 1
+    if packet[at] != 0 {
+      proof carrying_adds_one(old packet, packet, at)
+      break
+    }
   }
 }
 
 fn Encoder.shift(edit self) {
+  claim @interval().low == (old self).interval().low * 256 and @packet.size == old @packet.size + 1
+
   @packet.push(u8(@low / min_width))
   @low = (@low % min_width) << 8
 }
@@ -73,6 +126,7 @@ fn shortest_tail(low: Int, width: Int) -> Tail {
 
   claim 0 <= result.size <= 2 and (low + result.offset) % last_place == 0
   claim 0 <= result.offset and result.offset + last_place <= width
+  claim never panics
 
   if low == 0 and width == window { return Tail { size: 0, offset: 0 } }
   offset = low.round_up(min_width) - low
@@ -84,37 +138,109 @@ fn shortest_tail(low: Int, width: Int) -> Tail {
 pub data Damaged {}
 
 // `low` and `width` follow the encoder's. The packet's fraction is `offset` above `low`.
-pub type Decoder { packet: [u8], shifted: Int = 0, low: Int = 0, width: Int = window, offset: Int }
+pub type Decoder {
+  pub readonly packet: [u8],
+  shifted: Size = 0,
+  low: InWindow = 0,
+  width: Width = window,
+  offset: InWindow,
+}
+  claim @shifted <= @packet.size and @offset < @width
+  claim (digits(@packet, @shifted + window_bytes) - @offset - @low) % window == 0
+
+pub spec fn Decoder.interval(self) -> Interval {
+  Interval {
+    low: digits(@packet, @shifted + window_bytes) - @offset,
+    width: @width,
+    shifted: @shifted,
+  }
+}
 
 pub fn Decoder.new(packet: [u8]) -> Decoder {
+  claim result.packet == packet and result.interval() == Interval {}
+
   var offset = 0
-  for at in 0..window_bytes { offset = offset * 256 + digit_at(packet, at) }
+  for at in 0..window_bytes {
+    invariant offset == digits(packet, at) and 0 <= offset < 1 << (8 * at)
+
+    offset = offset * 256 + digit_at(packet, at)
+  }
+
   Decoder { packet, offset }
 }
 
+// Returns the symbol whose share has the packet, and fails only if there's none.
 pub inline fn Decoder.next(edit self, bounds: [u32]) -> Size {
+  spec before = (old self).interval()
+
+  proved require before.is_valid(), rises(bounds)
+  claim @packet == old @packet and @interval().has(@packet)
+  claim if succeeds {
+    result < bounds.size - 1 and @interval() == before.narrowed(bounds, result)
+  }
+
+  claim if fails {
+    every other in 0..bounds.size - 1 { not before.narrowed(bounds, other).has(@packet) }
+  }
+
+  claim never panics
+  claim terminates
+
   base = bounds[0]
   total = bounds[bounds.size - 1] - base
   unit = @width / total
   point = @offset / unit
+  prove every other in 0..bounds.size - 1 {
+    if before.narrowed(bounds, other).has(@packet) {
+      bounds[other] <= point + base < bounds[other + 1]
+    }
+  } by {
+    point_is_in_share(before, bounds, other, @packet)
+  }
+
   if point >= total { fail Damaged {} }
 
   symbol = bounds[1..].partition_point(bound => bound <= point + base)
+  prove symbol < bounds.size - 1 and bounds[symbol] <= point + base < bounds[symbol + 1]
+  prove every other in 0..bounds.size - 1 {
+    if before.narrowed(bounds, other).has(@packet) { other == symbol }
+  }
+
+  spec share = before.share(bounds, symbol)
+  prove before.narrowed(bounds, symbol) == share.zoomed()
   below = unit * (bounds[symbol] - base)
+  prove below <= @offset < below + share.width
   @offset -= below
   @low = (@low + below) % window
   @width = unit * (bounds[symbol + 1] - bounds[symbol])
-  while @width < min_width { @shift() }
+  prove @interval() == share
+  while @width < min_width {
+    invariant @packet == old @packet and @interval().zoomed() == share.zoomed()
+    decreases window - @width
+
+    @shift()
+  }
+
   symbol
 }
 
 // Fails unless the packet ends just as the encoder would have ended it here.
 pub fn Decoder.finish(self) {
+  proved require @interval().is_valid()
+  claim succeeds == @interval().ends_as(@packet)
+  claim never panics
+
+  prove @interval().low % window == @low
   tail = shortest_tail(@low, @width)
   if @packet.size != @shifted + tail.size or @offset != tail.offset { fail Damaged {} }
 }
 
 fn Decoder.shift(edit self) {
+  require @width < min_width
+  claim fails == (old @shifted == @packet.size)
+  claim if succeeds { @width == old @width * 256 }
+  claim if succeeds { @interval() == (old self).interval().with_next_digit() }
+
   if @shifted == @packet.size { fail Damaged {} }
   @offset = @offset * 256 + digit_at(@packet, @shifted + window_bytes)
   @low = (@low % min_width) << 8
