@@ -1,11 +1,16 @@
 // Checks a caller's patterns, and compiles them into a graph of nodes.
 
+part soundness
+
 import ../pattern { NumberRange, Pattern, Times }
 import ./digest
 
 // A site is a place where a choice is made, and has frequencies of its own. They depend on a
 // context, which is a number that stands for what came just before.
-pub data Site { options: Size, contexts: Size }
+pub data Site { options: Options, contexts: Size }
+
+// Each option needs a share of its own, and a site's shares have to add up to less than 2^32.
+pub type Options = Int where 1 <= it <= 3_000_000_000
 
 // Every grammar starts with the sites that put lines together into a message.
 pub const kind_site = 0
@@ -76,10 +81,16 @@ pub data Repeat { site: Size, times: Times, body: Size, next: Size }
 // `forms` has the first node of each form that a line can take.
 pub type Grammar {
   internal digest: u32,
-  internal forms: List<Size> = [],
-  internal nodes: List<Node> = [],
-  internal sites: List<Site>,
+  internal readonly forms: List<Size> = [],
+  internal readonly nodes: List<Node> = [],
+  internal readonly sites: List<Site>,
+  internal readonly nesting: ProofOnly<List<Nesting>> = proof_only([]),
 }
+  claim has_message_sites(@sites, @forms.size)
+  claim @nesting.size == @nodes.size
+  claim every at, node in @nodes { is_sound(node, at, @nesting, @sites) }
+  claim every at, node in @nodes { starts_its_repeat(node, @nesting[at], @nodes, @nesting) }
+  claim every start in @forms { start < @nesting.size and @nesting[start].depth == 0 }
 
 pub table Mistake   | description: Str {
   nothing_to_choose | "a list of alternatives or names is empty"
@@ -104,8 +115,11 @@ pub fn Grammar.new(forms: [Pattern]) -> Grammar fails GrammarError {
     sites: message_sites(first_form + forms.size),
   }
 
-  end = grammar.add_node(:end_of_line)
+  end = grammar.add_node(:end_of_line, proof_only(Nesting { depth: 0, must_write: false }))
   for form, pattern in forms {
+    invariant grammar.forms.size == form and grammar.sites[0].options == first_form + forms.size
+    invariant end < grammar.nodes.size and grammar.nesting[end].depth == 0
+
     start = grammar.compile(pattern, end) catch mistake { fail GrammarError { form, mistake } }
     grammar.forms.push(start)
   }
@@ -127,21 +141,42 @@ fn message_sites(kinds: Size) -> List<Site> {
 
 // Adds nodes that match the pattern and then go on to `next`, and returns the first of them.
 fn Grammar.compile(edit self, pattern: Pattern, next: Size) -> Size fails Mistake {
+  proved require next < @nodes.size
+  claim @extends(old self)
+  claim if succeeds { @spans(result, next, matches_empty(pattern)) }
+
   match pattern {
     :text(text) => {
       if text.has('\n') { fail :line_break }
-      if text.is_empty() { next } else { @add_node(:wording(Wording { text, next })) }
+      if text.is_empty() { return next }
+      @add_node(:wording(Wording { text, next }), proof_only(@nesting[next].before(false)))
     }
     :sequence(parts) => {
       var start = next
-      for part in reverse parts { start = @compile(part, start) }
+      for at, part in reverse parts {
+        invariant @extends(old self)
+        invariant @spans(start, next, every i in at..parts.size { matches_empty(parts[i]) })
+
+        start = @compile(part, start)
+      }
+
       start
     }
     :one_of(alternatives) => {
       if alternatives.is_empty() { fail :nothing_to_choose }
-      targets = alternatives.map(alternative => @compile(alternative, next))
+      var targets = List<Size>()
+      for at, alternative in alternatives {
+        invariant @extends(old self) and targets.size == at
+        invariant every i in 0..at { @spans(targets[i], next, matches_empty(alternatives[i])) }
+
+        targets.push(@compile(alternative, next))
+      }
+
       site = @add_site(alternatives.size)
-      @add_node(:branch(Branch { site, targets }))
+      @add_node(
+        :branch(Branch { site, targets }),
+        proof_only(@nesting[next].before(matches_empty(pattern))),
+      )
     }
     :repeat(part, times) => @compile_repeat(part, times, next)
     :number(range) => @compile_number(range, next)
@@ -151,18 +186,32 @@ fn Grammar.compile(edit self, pattern: Pattern, next: Size) -> Size fails Mistak
 
 fn Grammar.compile_repeat(edit self, part: Pattern, times: Times, next: Size) -> Size
     fails Mistake {
+  proved require next < @nodes.size
+  claim @extends(old self)
+  claim if succeeds {
+    @spans(result, next, times.min == 0) and not matches_empty(part)
+  }
+
   if times.max is some(most) and most < times.min { fail :bad_times }
   if can_be_empty(part) { fail :repeats_nothing }
 
   // The body leads back to the repeat's node, so that needs its position before it can be made.
-  head = @add_node(:end_of_line)
+  spec inside = Nesting { depth: @nesting[next].depth + 1, must_write: false }
+  head = @add_node(:end_of_line, proof_only(inside))
   body = @compile(part, head)
   site = @add_site(2, round_contexts)
   @nodes[head] = :repeat(Repeat { site, times, body, next })
-  @add_node(:start_repeat(RepeatStart { times, next: head }))
+  @add_node(
+    :start_repeat(RepeatStart { times, next: head }),
+    proof_only(@nesting[next].before(times.min == 0)),
+  )
 }
 
 fn Grammar.compile_number(edit self, range: NumberRange, next: Size) -> Size fails Mistake {
+  proved require next < @nodes.size
+  claim @extends(old self)
+  claim if succeeds { @spans(result, next, false) }
+
   NumberRange { low, high, width } = range
   if not 0 <= low <= high { fail :bad_range }
   min_width = width else digit_count(low)
@@ -170,14 +219,40 @@ fn Grammar.compile_number(edit self, range: NumberRange, next: Size) -> Size fai
   if max_width < digit_count(high) { fail :too_narrow }
 
   widths = max_width - min_width + 1
-  digits_by_width = List.filled_by(widths, extra => @add_digits(range, min_width + extra))
+  var digits_by_width = List<List<Digit>>()
+  for extra in 0..widths {
+    invariant @extends(old self) and digits_by_width.size == extra
+    invariant every digits in digits_by_width {
+      can_be_spelled(digits) and has_digit_sites(@sites, digits)
+    }
+
+    digits_by_width.push(@add_digits(range, min_width + extra))
+  }
+
   site = @add_site(widths)
-  @add_node(:number(Number { site, low, high, min_width, digits_by_width, next }))
+  @add_node(
+    :number(Number { site, low, high, min_width, digits_by_width, next }),
+    proof_only(@nesting[next].before(false)),
+  )
 }
 
 fn Grammar.add_digits(edit self, range: NumberRange, width: Size) -> List<Digit> {
+  proved require 0 <= range.low <= range.high, width > 0, range.low < pow10(width)
+  claim @extends(old self) and can_be_spelled(result) and has_digit_sites(@sites, result)
+
   var digits = List<Digit>(), low = range.low, high = range.high
-  for _ in 0..width {
+  for done in 0..width {
+    invariant @extends(old self) and digits.size == done and has_digit_sites(@sites, digits)
+    invariant 0 <= low <= high and low < pow10(width - done)
+    invariant every digit in digits { 0 <= digit.low <= digit.high }
+    invariant if done > 0 {
+      low == digits[done - 1].low / 10 and high == digits[done - 1].high / 10
+    }
+
+    invariant every i in 1..done {
+      digits[i].low == digits[i - 1].low / 10 and digits[i].high == digits[i - 1].high / 10
+    }
+
     digits.push(Digit { site: @add_site(10, digit_contexts), low, high })
     low /= 10
     high /= 10
@@ -188,6 +263,12 @@ fn Grammar.add_digits(edit self, range: NumberRange, width: Size) -> List<Digit>
 }
 
 fn Grammar.compile_names(edit self, list: [Text], next: Size) -> Size fails Mistake {
+  spec may_be_empty = any name in list { name.size == 0 }
+
+  proved require next < @nodes.size
+  claim @extends(old self)
+  claim if succeeds { @spans(result, next, may_be_empty) }
+
   if list.is_empty() { fail :nothing_to_choose }
   var positions = Map<List<u8>, Size>(), lengths = List<Size>()
   for position, name in list {
@@ -197,20 +278,42 @@ fn Grammar.compile_names(edit self, list: [Text], next: Size) -> Size fails Mist
   }
 
   site = @add_site(list.size)
-  @add_node(:names(Names { site, list, positions, lengths, next }))
+  @add_node(
+    :names(Names { site, list, positions, lengths, next }),
+    proof_only(@nesting[next].before(may_be_empty)),
+  )
 }
 
-fn Grammar.add_node(edit self, take node: Node) -> Size {
+fn Grammar.add_node(edit self, take node: Node, nesting: ProofOnly<Nesting>) -> Size {
+  proved require is_sound(node, @nodes.size, @nesting + [nesting], @sites)
+  proved require starts_its_repeat(node, nesting, @nodes, @nesting)
+  claim @extends(old self) and result == old @nodes.size
+  claim identical(@nodes, old @nodes + [node]) and @nesting == old @nesting + [nesting]
+
+  prove every at, other in @nodes { is_sound(other, at, @nesting + [nesting], @sites) } by {
+    stays_sound(other, at, @nesting, @sites, @nesting + [nesting], @sites)
+  }
+
+  @nesting = proof_only(@nesting + [nesting])
   @nodes.push(node)
   @nodes.size - 1
 }
 
-fn Grammar.add_site(edit self, options: Size, contexts: Size = 1) -> Size {
+fn Grammar.add_site(edit self, options: Options, contexts: Size = 1) -> Size {
+  claim @extends(old self) and has_site(@sites, result, options, contexts)
+
+  spec more_sites = @sites + [Site { options, contexts }]
+  prove every at, node in @nodes { is_sound(node, at, @nesting, more_sites) } by {
+    stays_sound(node, at, @nesting, @sites, @nesting, more_sites)
+  }
+
   @sites.push(Site { options, contexts })
   @sites.size - 1
 }
 
 fn can_be_empty(pattern: Pattern) -> Bool {
+  claim result == matches_empty(pattern)
+
   match pattern {
     :text(text) => text.is_empty()
     :sequence(parts) => parts.all(can_be_empty)
@@ -222,5 +325,7 @@ fn can_be_empty(pattern: Pattern) -> Bool {
 }
 
 fn digit_count(number: Int) -> Size {
+  claim result > 0 and number < pow10(result)
+
   if number < 10 { 1 } else { number.ilog10() + 1 }
 }
