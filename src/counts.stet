@@ -1,7 +1,7 @@
 // How often each choice was made in the samples.
 
 import ./choices
-import ./grammar { Grammar }
+import ./grammar { Grammar, Site }
 
 // How many times an option was chosen in a context.
 pub data Tally { context: Size, option: Size, count: Int } where count > 0
@@ -9,7 +9,47 @@ pub data Tally { context: Size, option: Size, count: Int } where count > 0
 // Each site's tallies are in order of context, and then of option.
 pub data Counts { by_site: List<List<Tally>> }
 
+// Real samples couldn't hold more choices than this at one site, and the model adds the counts up.
+pub const max_total = 1 << 56
+
+pub spec fn Counts.fit(self, sites: [Site]) -> Bool {
+  @by_site.size == sites.size and every i, tallies in @by_site { fit_site(tallies, sites[i]) }
+}
+
+pub spec fn fit_site(tallies: [Tally], site: Site) -> Bool {
+  (every tally in tallies {
+    tally.context < site.contexts and tally.option < site.options
+  })
+    and (every i in 1..tallies.size { tallies[i - 1].is_before(tallies[i]) })
+    and tallies.sum(tally => tally.count) <= max_total
+}
+
+fn Tally.is_before(self, other: Tally) -> Bool {
+  (@context, @option) < (other.context, other.option)
+}
+
+// Whether samples could have given a site these tallies.
+pub fn are_possible(tallies: [Tally], site: Site) -> Bool {
+  claim result == fit_site(tallies, site)
+  claim never panics
+
+  var total = 0
+  for i, tally in tallies {
+    invariant fit_site(tallies[..i], site) and total == tallies[..i].sum(each => each.count)
+    invariant 0 <= total <= max_total
+
+    if tally.context >= site.contexts or tally.option >= site.options { return false }
+    if i > 0 and not tallies[i - 1].is_before(tally) { return false }
+    if tally.count > max_total - total { return false }
+    total += tally.count
+  }
+
+  true
+}
+
 pub fn Counts.of(grammar: Grammar, samples: [Text]) -> Counts {
+  claim result.fit(grammar.sites)
+
   var seen = List.filled(grammar.sites.size, Map<(Size, Size), Int>())
   for sample in samples {
     choices.each_answer(
@@ -20,7 +60,12 @@ pub fn Counts.of(grammar: Grammar, samples: [Text]) -> Counts {
     )
   }
 
-  Counts { by_site: seen.map(sorted_tallies) }
+  by_site = seen.map(sorted_tallies)
+  for i, site in grammar.sites {
+    if not are_possible(by_site[i], site) { panic("samples gave counts that couldn't be loaded") }
+  }
+
+  Counts { by_site }
 }
 
 fn sorted_tallies(seen: Map<(Size, Size), Int>) -> List<Tally> {
