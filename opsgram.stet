@@ -22,6 +22,8 @@ pub type LoadError = saved.LoadError
 // A grammar and the frequencies of its choices. Using a codec never changes it, so packets can be
 // lost or reordered without harming the others.
 pub type Codec { grammar: Grammar, counts: Counts, model: Model }
+  claim @counts.fit(@grammar) and @model.covers(@grammar)
+  claim @model == Model.new(@grammar, @counts)
 
 pub type DecodeError = damaged | longer_than(Size)
 
@@ -45,11 +47,16 @@ pub fn Codec.save(self) -> List<u8> { saved.write(@grammar, @counts) }
 
 // Restores a saved codec, given the grammar that it was trained with.
 pub fn Codec.load(take grammar: Grammar, saved_model: [u8]) -> Codec fails LoadError {
+  claim never panics
+  claim terminates
+
   counts = saved.read(grammar, saved_model)
   Codec.of_counts(grammar, counts)
 }
 
 fn Codec.of_counts(take grammar: Grammar, take counts: Counts) -> Codec {
+  proved require counts.fit(grammar)
+
   model = Model.new(grammar, counts)
   Codec { grammar, counts, model }
 }
@@ -110,4 +117,9 @@ pub fn Codec.classify(self, message: Str) -> List<Line> {
   }
 
   lines
+}
+
+// Loading what a codec saved gives that very codec.
+pub proof fn a_saved_codec_comes_back(codec: Codec) {
+  claim identical(Codec.load(codec.grammar, codec.save()), codec)
 }

@@ -18,6 +18,10 @@ pub data Question { site: Size, context: Size = 0, first: Size = 0, last: Size }
 
 pub fn Question.has_one_answer(self) -> Bool { @first == @last }
 
+pub spec fn Question.fits(self, grammar: Grammar) -> Bool {
+  @site < grammar.sites.size and @first <= @last < grammar.sites[@site].options
+}
+
 pub data Line { text: Str, ending: Ending }
 
 // Splits off the first line, and returns it with the text after it.

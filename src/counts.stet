@@ -12,8 +12,9 @@ pub data Counts { by_site: List<List<Tally>> }
 // Real samples couldn't hold more choices than this at one site, and the model adds the counts up.
 pub const max_total = 1 << 56
 
-pub spec fn Counts.fit(self, sites: [Site]) -> Bool {
-  @by_site.size == sites.size and every i, tallies in @by_site { fit_site(tallies, sites[i]) }
+pub spec fn Counts.fit(self, grammar: Grammar) -> Bool {
+  @by_site.size == grammar.sites.size
+    and every i, tallies in @by_site { fit_site(tallies, grammar.sites[i]) }
 }
 
 pub spec fn fit_site(tallies: [Tally], site: Site) -> Bool {
@@ -48,7 +49,7 @@ pub fn are_possible(tallies: [Tally], site: Site) -> Bool {
 }
 
 pub fn Counts.of(grammar: Grammar, samples: [Text]) -> Counts {
-  claim result.fit(grammar.sites)
+  claim result.fit(grammar)
 
   var seen = List.filled(grammar.sites.size, Map<(Size, Size), Int>())
   for sample in samples {

@@ -6,8 +6,9 @@
 // to get exactly the same shares.
 
 import ./choices { Question, RecentBytes }
-import ./counts { Counts, Tally }
-import ./grammar { Grammar, Site }
+import ./counts { Counts, Tally, max_total }
+import ./grammar { Grammar, Options, Site }
+import ./range_coder { rises }
 
 // Odds are fractions of this.
 const certain = 1 << 30
@@ -22,13 +23,51 @@ data SiteTables { bounds: List<u32> = [], table_at: List<Size> = [] }
 
 pub type Model { sites: List<SiteTables> }
 
+// Every site has a table for every context, which gives each of its options a share.
+pub spec fn Model.covers(self, grammar: Grammar) -> Bool {
+  @sites.size == grammar.sites.size
+    and every i, tables in @sites { tables.cover(grammar.sites[i].options) }
+}
+
+spec fn SiteTables.cover(self, options: Int) -> Bool {
+  is_table(@bounds, 0, options) and every start in @table_at { is_table(@bounds, start, options) }
+}
+
+spec fn is_table(bounds: [u32], start: Int, options: Int) -> Bool {
+  0 <= start <= start + options < bounds.size and rises(bounds[start..start + options + 1])
+}
+
 pub fn Model.new(grammar: Grammar, counts: Counts) -> Model {
+  proved require counts.fit(grammar)
+  claim result.covers(grammar)
+
+  // In particular, every bound fits in its 32 bits.
+  claim never panics
+  claim terminates
+
   sites = grammar.sites
   Model { sites: List.filled_by(sites.size, i => SiteTables.new(sites[i], counts.by_site[i])) }
 }
 
+// What `bounds` returns, or nothing for a question that the model doesn't cover.
+pub spec fn Model.shares(self, question: Question) -> [u32] {
+  opaque
+
+  tables = @sites.get(question.site) else return []
+  start = tables.table_at.get(question.context) else 0
+  tables.bounds.slice(start + question.first, start + question.last + 2) else []
+}
+
+pub proof fn every_answer_has_a_share(model: Model, grammar: Grammar, question: Question) {
+  require model.covers(grammar), question.fits(grammar)
+  claim rises(model.shares(question))
+  claim model.shares(question).size == question.last - question.first + 2
+}
+
 // The bounds of the shares of a question's possible answers.
 pub inline fn Model.bounds(self, question: Question) -> [u32] {
+  claim result == @shares(question)
+
   tables = @sites[question.site]
   start = tables.table_at.get(question.context) else 0
   tables.bounds[start + question.first..start + question.last + 2]
@@ -48,6 +87,10 @@ pub fn Model.prefers_verbatim(self, line: Str) -> Bool {
 }
 
 fn SiteTables.new(site: Site, tallies: [Tally]) -> SiteTables {
+  proved require can_be_blended(tallies, site.options)
+  claim result.cover(site.options)
+  claim never panics
+
   even = List.filled(site.options, certain / site.options)
   totals = without_contexts(tallies, site.options)
   overall = blend(totals, even, best_prior_weight(totals, even))
@@ -57,7 +100,9 @@ fn SiteTables.new(site: Site, tallies: [Tally]) -> SiteTables {
   if site.contexts == 1 { return tables }
 
   prior_weight = best_prior_weight(tallies, overall)
-  for row in tallies.chunks_by(tally => tally.context) {
+  for row in rows(tallies) {
+    invariant tables.cover(site.options)
+
     // A context that was seen once says too little to be worth a table.
     if total_count(row) == 1 { continue }
     tables.table_at.grow_to(row[0].context, 0)
@@ -68,69 +113,177 @@ fn SiteTables.new(site: Site, tallies: [Tally]) -> SiteTables {
   tables
 }
 
+spec fn can_be_blended(tallies: [Tally], options: Int) -> Bool {
+  (every tally in tallies { tally.option < options }) and total_of(tallies) <= max_total
+}
+
+spec fn total_of(tallies: [Tally]) -> Int { tallies.sum(tally => tally.count) }
+
+// Rounding down may leave odds a little short of certain, but never over it.
+spec fn are_odds(odds: [Int]) -> Bool {
+  (every chance in odds { chance >= 0 }) and odds.sum() <= certain
+}
+
 fn SiteTables.add(edit self, odds: [Int]) {
+  proved require are_odds(odds), Options.of(odds.size) is not none
+  claim (old @bounds).is_prefix_of(@bounds) and is_table(@bounds, old @bounds.size, odds.size)
+  claim never panics
+
+  spec start = @bounds.size
   floor = reserve / odds.size + 1
   var bound = 0
   @bounds.push(0)
-  for chance in odds {
+  for done, chance in odds {
+    invariant (old @bounds).is_prefix_of(@bounds) and @bounds.size == start + done + 1
+    invariant bound == odds[..done].sum() + done * floor and bound == @bounds[start + done]
+    invariant every j in start..@bounds.size {
+      every i in start..j { @bounds[i] < @bounds[j] }
+    }
+
+    prove (done + 1) * floor <= odds.size * floor <= reserve + odds.size
+    prove odds[..done + 1].sum() <= certain
     bound += chance + floor
     @bounds.push(u32(bound))
   }
 }
 
-fn without_contexts(tallies: [Tally], options: Size) -> List<Tally> {
+fn without_contexts(tallies: [Tally], options: Options) -> List<Tally> {
+  proved require can_be_blended(tallies, options)
+  claim can_be_blended(result, options)
+  claim never panics
+
   var counts = List.filled(options, 0), totals = List<Tally>()
-  for tally in tallies { counts[tally.option] += tally.count }
+  for done, tally in tallies {
+    invariant counts.size == options and every count in counts { count >= 0 }
+    invariant counts.sum() == total_of(tallies[..done])
+
+    prove counts[tally.option] <= counts.sum() and total_of(tallies[..done + 1]) <= max_total
+    counts[tally.option] += tally.count
+  }
+
   for option, count in counts {
+    invariant every total in totals { total.option < options }
+    invariant total_of(totals) == counts[..option].sum()
+
     if count > 0 { totals.push(Tally { context: 0, option, count }) }
   }
 
   totals
 }
 
-fn total_count(row: [Tally]) -> Int { row.sum(tally => tally.count) }
-
-// The odds in one context, where the `prior` odds count for as much as `prior_weight` samples.
-fn blend(row: [Tally], prior: [Int], prior_weight: Int) -> List<Int> {
-  total = total_count(row)
-  var odds = prior.map(chance => estimate(0, total, chance, prior_weight))
-  for Tally { option, count, .. } in row {
-    odds[option] = estimate(count, total, prior[option], prior_weight)
+// The tallies of each context in turn.
+fn rows(tallies: [Tally]) -> List<[Tally]> {
+  claim every row in result {
+    row.size > 0
+      and total_of(row) <= total_of(tallies)
+      and every tally in row { tallies.has(tally) }
   }
 
+  tallies.chunks_by(tally => tally.context)
+}
+
+fn total_count(row: [Tally]) -> Int {
+  proved require total_of(row) <= max_total
+  claim result == total_of(row) and result >= 0 and every tally in row { tally.count <= result }
+  claim never panics
+
+  row.sum(tally => tally.count)
+}
+
+// The odds in one context, where the `prior` odds count for as much as `prior_weight` samples.
+fn blend(row: [Tally], prior: [Int], prior_weight: Weight) -> List<Int> {
+  proved require can_be_blended(row, prior.size), are_odds(prior)
+  claim result.size == prior.size and are_odds(result)
+  claim never panics
+
+  total = total_count(row)
+  var odds = prior.map(chance => estimate(0, total, chance, prior_weight))
+
+  // Each chance is at most its `parts` over the `whole`.
+  spec whole = total + prior_weight
+  spec var parts = prior.map(chance => chance * prior_weight)
+  for done, Tally { option, count, .. } in row {
+    invariant odds.size == prior.size and parts.size == prior.size
+    invariant every i in 0..odds.size {
+      0 <= odds[i] and odds[i] * whole <= parts[i] and prior[i] * prior_weight <= parts[i]
+    }
+
+    invariant parts.sum() == total_of(row[..done]) * certain + prior.sum() * prior_weight
+
+    odds[option] = estimate(count, total, prior[option], prior_weight)
+    spec parts = parts.with_item_at(option, parts[option] + count * certain)
+  }
+
+  proof parts_add_up(odds, parts, whole)
+  prove odds.sum() * whole <= certain * whole
   odds
 }
 
-fn estimate(count: Int, total: Int, prior: Int, prior_weight: Int) -> Int {
+proof fn parts_add_up(odds: [Int], parts: [Int], whole: Int) {
+  require odds.size == parts.size, every i in 0..odds.size { odds[i] * whole <= parts[i] }
+  claim odds.sum() * whole <= parts.sum()
+
+  if odds.size > 0 {
+    parts_add_up(odds[..odds.size - 1], parts[..odds.size - 1], whole)
+  }
+}
+
+fn estimate(count: Int, total: Int, prior: Int, prior_weight: Weight) -> Int {
+  proved require 0 <= count <= total <= max_total, 0 <= prior <= certain
+  claim 0 <= result <= certain
+  claim result * (total + prior_weight) <= count * certain + prior * prior_weight
+  claim never panics
+
   Int((i128(count) * certain + prior * prior_weight) / (total + prior_weight))
 }
 
+type Weight = Int where 1 <= it <= 1 << 16
+
 // Finds the power of two with which the other samples would have predicted each one best.
-fn best_prior_weight(tallies: [Tally], prior: [Int]) -> Int {
+fn best_prior_weight(tallies: [Tally], prior: [Int]) -> Weight {
+  proved require can_be_blended(tallies, prior.size), are_odds(prior)
+  claim never panics
+
   var costs = [i128(0); 17]
-  for row in tallies.chunks_by(tally => tally.context) {
+  for rows_done, row in rows(tallies) {
+    invariant every cost in costs { 0 <= -cost <= rows_done * max_total * max_log }
+
     total = total_count(row)
-    for Tally { option, count, .. } in row {
+    for done, Tally { option, count, .. } in row {
+      spec counted = rows_done * max_total + total_of(row[..done])
+
+      invariant every cost in costs { 0 <= -cost <= counted * max_log }
+
+      prove total_of(row[..done]) + count == total_of(row[..done + 1]) <= max_total
       for power in 0..costs.size {
+        invariant every i, cost in costs {
+          0 <= -cost <= (counted + if i < power { count } else { 0 }) * max_log
+        }
+
         chance = estimate(count - 1, total - 1, prior[option], 1 << power)
         costs[power] -= i128(count) * scaled_log2(u32(chance + 1))
       }
     }
   }
 
-  1 << (costs.find_min_by(cost => cost) else panic("there are always weights to try"))
+  1 << (costs.find_min_by(cost => cost) else never)
 }
 
 const log_fraction_bits = 12
+const max_log = 32 << log_fraction_bits
 
 // The base-2 logarithm, with `log_fraction_bits` bits after the point.
 fn scaled_log2(number: u32) -> Int {
   require number > 0
+  claim 0 <= result < max_log
+  claim never panics
 
   // The mantissa is from 1 up to 2, with 31 bits after the point. Each squaring gives another bit.
   var log = u64(number).bit_width() - 1
   var mantissa = u64(number) << (31 - log)
-  for _ in 0..log_fraction_bits {
+  for done in 0..log_fraction_bits {
+    invariant mantissa < 1 << 32 and 0 <= log < 32 << done
+
     mantissa = (mantissa * mantissa) >> 31
     bit = Int(mantissa >> 32)
     log = 2 * log + bit

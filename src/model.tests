@@ -84,3 +84,15 @@ test "the integer logarithm is close to the real one" (value: u32) {
   if value == 0 { return }
   expect (F64(scaled_log2(value)) / 4096.0 - F64(value).log2()).abs() < 0.0003
 }
+
+test "the largest counts that can be loaded leave every option a share" {
+  grammar = Grammar.new([text("A"), text("B")])
+  heavy = each(0..4)
+  tallies = List.filled_by(4, option => {
+    Tally { context: 0, option, count: if option == heavy { max_total - 3 } else { 1 } }
+  })
+
+  model = Model.new(grammar, Counts { by_site: [tallies, [], [], [], []] })
+  bounds = model.bounds(Question { site: kind_site, context: each(0, 1), last: 3 })
+  expect every i in 0..4 { bounds[i] < bounds[i + 1] }
+}

@@ -10,7 +10,7 @@ import crc
 import cursor { Cursor }
 import leb128
 import ./counts { Counts, Tally, are_possible, fit_site, max_total }
-import ./grammar { Grammar, Site }
+import ./grammar { Grammar }
 
 const magic = "OPG1"
 
@@ -84,11 +84,9 @@ fn put_tallies(edit out: List<u8>, tallies: [Tally]) {
 }
 
 pub fn read(grammar: Grammar, saved: [u8]) -> Counts fails LoadError {
-  claim if succeeds { result.fit(grammar.sites) }
+  claim if succeeds { result.fit(grammar) }
   claim every written: Counts {
-    if written.fit(grammar.sites) and spell(saved, grammar, written) {
-      succeeds and result == written
-    }
+    if written.fit(grammar) and spell(saved, grammar, written) { succeeds and result == written }
   }
 
   claim never panics
@@ -101,7 +99,7 @@ pub fn read(grammar: Grammar, saved: [u8]) -> Counts fails LoadError {
   var input = cursor.new(saved[magic.size..end])
   counts = {
     if input.le32() != grammar.digest { fail LoadError.other_grammar }
-    read_counts(edit input, grammar.sites)
+    read_counts(edit input, grammar)
   } catch cursor.Error(_) {
     fail :damaged
   }
@@ -110,19 +108,19 @@ pub fn read(grammar: Grammar, saved: [u8]) -> Counts fails LoadError {
   counts
 }
 
-fn read_counts(edit input: Cursor, sites: [Site]) -> Counts {
-  claim if succeeds { result.fit(sites) }
+fn read_counts(edit input: Cursor, grammar: Grammar) -> Counts {
+  claim if succeeds { result.fit(grammar) }
   claim every written: Counts {
-    if written.fit(sites) and old input.rest == written.by_site.flat_map(site_bytes) {
+    if written.fit(grammar) and old input.rest == written.by_site.flat_map(site_bytes) {
       succeeds and result == written and input.rest.is_empty()
     }
   }
 
   var by_site = List<List<Tally>>()
-  for i, site in sites {
-    invariant by_site.size == i and every j in 0..i { fit_site(by_site[j], sites[j]) }
+  for i, site in grammar.sites {
+    invariant by_site.size == i and every j in 0..i { fit_site(by_site[j], grammar.sites[j]) }
     invariant every written: Counts {
-      if written.fit(sites) and old input.rest == written.by_site.flat_map(site_bytes) {
+      if written.fit(grammar) and old input.rest == written.by_site.flat_map(site_bytes) {
         by_site == written.by_site[..i] and input.rest == written.by_site[i..].flat_map(site_bytes)
       }
     }
