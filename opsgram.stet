@@ -10,8 +10,9 @@ import ./src/choices { TooLong }
 import ./src/counts { Counts }
 import ./src/grammar as grammars
 import ./src/model { Model }
+import ./src/packets
 import ./src/parser { Parser }
-import ./src/range_coder { Damaged, Decoder, Encoder }
+import ./src/range_coder { Damaged }
 import ./src/saved
 
 pub type Grammar = grammars.Grammar
@@ -66,19 +67,7 @@ fn Codec.of_counts(take grammar: Grammar, take counts: Counts) -> Codec {
 pub fn Codec.fingerprint(self) -> u32 { saved.checksum(@grammar, @counts) }
 
 // Makes a packet of any text. Lines that don't parse travel as plain text.
-pub fn Codec.encode(self, message: Str) -> List<u8> {
-  var encoder = Encoder.new()
-  choices.each_answer(
-    @grammar,
-    message,
-    line => @model.prefers_verbatim(line),
-    (question, option) => {
-      encoder.put(@model.bounds(question), option - question.first)
-    },
-  )
-
-  encoder.finish()
-}
+pub fn Codec.encode(self, message: Str) -> List<u8> { packets.write(@grammar, @model, message) }
 
 // Returns the message in a packet. A packet that was cut short or added to is always refused, but
 // there's no checksum. A small packet can hold a long message, so give a limit for untrusted input.
@@ -86,18 +75,13 @@ pub fn Codec.decode(self, packet: [u8], max_size: Size = system.default_decode_l
     fails DecodeError {
   claim if succeeds { result.size <= max_size }
 
-  var decoder = Decoder.new(packet)
-  message = choices.replay(@grammar, max_size, question => {
-    if question.has_one_answer() { return question.first }
-    question.first + decoder.next(@model.bounds(question))
-  }) catch error {
+  message = packets.read(@grammar, @model, packet, max_size) catch error {
     match error {
       Damaged(_) => fail :damaged
       TooLong(_) => fail :longer_than(max_size)
     }
   }
 
-  decoder.finish() catch Damaged(_) { fail :damaged }
   message.into_text() else fail :damaged
 }
 

@@ -72,46 +72,49 @@ pub fn RecentBytes.next_question(self) -> Question {
   Question { site: plain_byte_site, context: @both, last: 255 }
 }
 
+// Where a replay gets its choices from.
+pub trait Answerer {
+  type Failure
+  answer(edit self, question: Question) -> Size fails Self.Failure
+}
+
 // The message has more bytes than its caller allows.
 pub data TooLong {}
 
 // Builds a message by asking for each of its choices in turn.
-pub fn replay<E>(
-  grammar: Grammar,
-  max_size: Size,
-  answer: fn(Question) -> Size fails E,
-) -> List<u8> {
+pub fn replay(grammar: Grammar, max_size: Size, edit source: any Answerer) -> List<u8> {
   claim if succeeds { result.size <= max_size }
 
   var message = List<u8>(), kind: Size = no_line, ending = Ending.missing
   loop {
-    kind =
-      answer(Question { site: kind_site, context: kind, last: first_form + grammar.forms.size - 1 })
+    kind = source.answer(Question {
+      site: kind_site,
+      context: kind,
+      last: first_form + grammar.forms.size - 1,
+    })
+
     if kind == no_line { return message }
     if kind == plain_line {
-      replay_plain_line(edit message, max_size, answer)
+      replay_plain_line(edit message, max_size, edit source)
     } else {
-      replay_form(grammar, kind - first_form, edit message, max_size, answer)
+      replay_form(grammar, kind - first_form, edit message, max_size, edit source)
     }
 
     context = kind * Ending.all.size + Int(ending)
-    ending = Ending.all[answer(Question { site: ending_site, context, last: Ending.all.size - 1 })]
+    ending =
+      Ending.all[source.answer(Question { site: ending_site, context, last: Ending.all.size - 1 })]
     message.extend(ending.spelling)
     if message.size > max_size { fail TooLong {} }
     if ending is :missing { return message }
   }
 }
 
-fn replay_plain_line<E>(
-  edit message: List<u8>,
-  max_size: Size,
-  answer: fn(Question) -> Size fails E,
-) {
-  is_verbatim = answer(Question { site: is_verbatim_site, last: 1 }) == 1
+fn replay_plain_line(edit message: List<u8>, max_size: Size, edit source: any Answerer) {
+  is_verbatim = source.answer(Question { site: is_verbatim_site, last: 1 }) == 1
   verbatim_byte = Question { site: verbatim_byte_site, last: 255 }
   var recent = RecentBytes.new()
   while message.size <= max_size {
-    byte = u8(answer(if is_verbatim { verbatim_byte } else { recent.next_question() }))
+    byte = u8(source.answer(if is_verbatim { verbatim_byte } else { recent.next_question() }))
     if byte == end_of_plain_line { return }
     message.push(byte)
     recent.push(byte)
@@ -120,12 +123,12 @@ fn replay_plain_line<E>(
   fail TooLong {}
 }
 
-fn replay_form<E>(
+fn replay_form(
   grammar: Grammar,
   form: Size,
   edit message: List<u8>,
   max_size: Size,
-  answer: fn(Question) -> Size fails E,
+  edit source: any Answerer,
 ) {
   // `rounds` has how many rounds each open repeat has made, with the innermost last.
   var node = grammar.forms[form], rounds = List<Size>()
@@ -137,14 +140,16 @@ fn replay_form<E>(
         wording.next
       }
       :branch(branch) => {
-        branch.targets[answer(Question { site: branch.site, last: branch.targets.size - 1 })]
+        branch.targets[source.answer(Question { site: branch.site, last: branch.targets.size - 1 })]
       }
       :names(names) => {
-        message.extend(names.list[answer(Question { site: names.site, last: names.list.size - 1 })])
+        message.extend(
+          names.list[source.answer(Question { site: names.site, last: names.list.size - 1 })]
+        )
         names.next
       }
       :number(number) => {
-        replay_number(number, edit message, answer)
+        replay_number(number, edit message, edit source)
         number.next
       }
       :start_repeat(repeat) => {
@@ -153,7 +158,7 @@ fn replay_form<E>(
       }
       :repeat(repeat) => {
         made = rounds.pop() else panic("a repeat is only reached through its start")
-        choice = answer(Question {
+        choice = source.answer(Question {
           site: repeat.site,
           context: min(made, round_contexts - 1),
           first: if repeat.times.max == made { stop_repeating } else { another_round },
@@ -174,11 +179,11 @@ fn replay_form<E>(
 }
 
 // Only the digits that keep the number in its range are offered, so no room is spent on the others.
-fn replay_number<E>(number: Number, edit message: List<u8>, answer: fn(Question) -> Size fails E) {
-  extra_width = answer(Question { site: number.site, last: number.digits_by_width.size - 1 })
+fn replay_number(number: Number, edit message: List<u8>, edit source: any Answerer) {
+  extra_width = source.answer(Question { site: number.site, last: number.digits_by_width.size - 1 })
   var value = 0
   for place in number.digits_by_width[extra_width] {
-    digit = answer(Question {
+    digit = source.answer(Question {
       site: place.site,
       context: value % digit_contexts,
       first: max(place.low - value * 10, 0),
@@ -190,22 +195,25 @@ fn replay_number<E>(number: Number, edit message: List<u8>, answer: fn(Question)
   }
 }
 
-// Shows `visit` each choice of the message, with the question that it answers.
-pub fn each_answer(
-  grammar: Grammar,
-  message: Str,
-  is_verbatim: fn(Str) -> Bool,
-  visit: fn(Question, Size),
-) {
-  choices = of_message(grammar, message, is_verbatim)
-  var answered = 0
-  replayed = replay(grammar, message.size, question => {
-    choice = choices[answered]
-    answered += 1
+// Answers with the choices of a message.
+pub type Script { choices: List<Size>, answered: Size = 0 }
+
+pub fn Script.of(grammar: Grammar, message: Str, is_verbatim: fn(Str) -> Bool) -> Script {
+  Script { choices: of_message(grammar, message, is_verbatim) }
+}
+
+pub Script is Answerer {
+  inline fn answer(edit self, question: Question) -> Size {
+    choice = @choices.get(@answered) else panic("a message had too few choices")
     if not question.first <= choice <= question.last { panic("a choice wasn't among its options") }
-    if not question.has_one_answer() { visit(question, choice) }
+    @answered += 1
     choice
-  }) catch TooLong(_) {
+  }
+}
+
+// Asks `source`, which follows the message's script, each of the message's questions.
+pub fn retell(grammar: Grammar, message: Str, edit source: any Answerer) {
+  replayed = replay(grammar, message.size, edit source) catch TooLong(_) {
     panic("a message's choices made a longer message")
   }
 

@@ -1,6 +1,7 @@
 import random
 import ../pattern { digits, names, number, repeat, sequence, text }
 import ./plain_parser { random_forms, random_line, random_message }
+import ./recorder { real_choices }
 
 fn delay_grammar() -> Grammar {
   Grammar.new([text("MVT"), sequence([text("DL "), names(["WX", "ATC"]), number(0, 999)])])
@@ -22,13 +23,7 @@ test choices_in {
 
 // The first and last option of each question that has more than one.
 fn options_offered(grammar: Grammar, message: Str) -> List<(Size, Size)> {
-  var offered = List<(Size, Size)>()
-  each_answer(
-    grammar,
-    message,
-    is_foreign,
-    (question, _) => offered.push((question.first, question.last)),
-  )
+  offered = real_choices(grammar, message).map(((question, _)) => (question.first, question.last))
   offered[1..offered.size - 1]
 }
 
@@ -45,16 +40,15 @@ test "choices make the message that they came from, unless it's too long" (seed:
   forms = random_forms(edit rng)
   grammar = Grammar.new(forms)
   message = random_message(edit rng, forms) + noise
-  choices = of_message(grammar, message, is_foreign)
 
-  var left = choices.reversed()
-  expect replay(grammar, message.size, _ => left.pop() else panic("too few")) == message.bytes
-  expect left.is_empty()
+  var script = Script.of(grammar, message, is_foreign)
+  expect replay(grammar, message.size, edit script) == message.bytes
+  expect script.answered == script.choices.size
 
   if message.is_empty() { return }
-  left = choices.reversed()
+  script = Script.of(grammar, message, is_foreign)
   limit = rng.below(message.size)
-  expect replay(grammar, limit, _ => left.pop() else panic("too few")) fails TooLong {}
+  expect replay(grammar, limit, edit script) fails TooLong {}
 }
 
 test "a line's choices don't depend on the lines around it" (seed: Int) {

@@ -1,6 +1,6 @@
 // How often each choice was made in the samples.
 
-import ./choices
+import ./choices { Answerer, Question, Script }
 import ./grammar { Grammar, Site }
 
 // How many times an option was chosen in a context.
@@ -53,12 +53,9 @@ pub fn Counts.of(grammar: Grammar, samples: [Text]) -> Counts {
 
   var seen = List.filled(grammar.sites.size, Map<(Size, Size), Int>())
   for sample in samples {
-    choices.each_answer(
-      grammar,
-      sample,
-      _ => false,
-      (question, option) => { seen[question.site].increment((question.context, option)) },
-    )
+    var counter = Counter { script: Script.of(grammar, sample, _ => false), seen }
+    choices.retell(grammar, sample, edit counter)
+    seen = take counter.seen
   }
 
   by_site = seen.map(sorted_tallies)
@@ -67,6 +64,17 @@ pub fn Counts.of(grammar: Grammar, samples: [Text]) -> Counts {
   }
 
   Counts { by_site }
+}
+
+// `seen` has, for each site, how often each context and option has occurred.
+type Counter { script: Script, seen: List<Map<(Size, Size), Int>> }
+
+Counter is Answerer {
+  fn answer(edit self, question: Question) -> Size {
+    option = @script.answer(question)
+    if not question.has_one_answer() { @seen[question.site].increment((question.context, option)) }
+    option
+  }
 }
 
 fn sorted_tallies(seen: Map<(Size, Size), Int>) -> List<Tally> {

@@ -1,7 +1,7 @@
 import random
 import ../pattern { Pattern, digits, names, number, repeat, text }
-import ./choices
 import ./grammar { Grammar, kind_site, plain_byte_site }
+import ./recorder { real_choices }
 
 // The mean bits that the lines' own choices cost, after learning from the samples.
 fn mean_bits(pattern: Pattern, samples: [Text], lines: [Text]) -> F64 {
@@ -9,14 +9,9 @@ fn mean_bits(pattern: Pattern, samples: [Text], lines: [Text]) -> F64 {
   model = Model.new(grammar, Counts.of(grammar, samples))
   var bits = 0.0
   for line in lines {
-    choices.each_answer(
-      grammar,
-      line,
-      _ => false,
-      (question, option) => {
-        if question.site >= plain_byte_site { bits += exact_bits(model, question, option) }
-      },
-    )
+    for (question, option) in real_choices(grammar, line) {
+      if question.site >= plain_byte_site { bits += exact_bits(model, question, option) }
+    }
   }
 
   bits / F64(lines.size)
