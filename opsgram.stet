@@ -74,6 +74,8 @@ pub fn Codec.encode(self, message: Str) -> List<u8> { packets.write(@grammar, @m
 pub fn Codec.decode(self, packet: [u8], max_size: Size = system.default_decode_limit) -> Text
     fails DecodeError {
   claim if succeeds { result.size <= max_size }
+  claim never panics
+  claim terminates
 
   message = packets.read(@grammar, @model, packet, max_size) catch error {
     match error {

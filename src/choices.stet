@@ -7,9 +7,11 @@
 // Only `replay` knows which question each choice answers. Training, encoding and decoding all go
 // through it, so they can't disagree about that.
 
+part transcript
+
 import ./grammar {
-  Ending, Grammar, Number, digit_contexts, ending_site, first_form, is_verbatim_site, kind_site,
-  no_line, plain_byte_site, plain_line, round_contexts, verbatim_byte_site,
+  Ending, Grammar, Number, digit_contexts, ending_site, first_form, is_sound, is_verbatim_site,
+  kind_site, no_line, plain_byte_site, plain_line, round_contexts, verbatim_byte_site,
 }
 import ./parser { Parser, another_round, stop_repeating }
 
@@ -75,7 +77,41 @@ pub fn RecentBytes.next_question(self) -> Question {
 // Where a replay gets its choices from.
 pub trait Answerer {
   type Failure
-  answer(edit self, question: Question) -> Size fails Self.Failure
+
+  spec answers(self) -> [Answer]
+
+  // It may be asked the next question.
+  spec is_ready(self, _grammar: Grammar) -> Bool { true }
+
+  // It has no answer to the next question.
+  spec is_stuck(self, _grammar: Grammar) -> Bool { false }
+
+  answer(edit self, grammar: Grammar, question: Question) -> Size fails Self.Failure
+    proved require @is_ready(grammar),
+      @transcript(grammar).is_valid(),
+      @transcript(grammar).asks(question)
+    claim if succeeds {
+      question.first <= result <= question.last and @is_ready(grammar)
+    }
+    claim if succeeds {
+      @answers() == (old self).answers() + [Answer { question, option: result }]
+    }
+    claim if fails { @is_stuck(grammar) and @answers() == (old self).answers() }
+}
+
+pub spec fn Answerer.transcript(self, grammar: Grammar) -> Transcript {
+  Transcript { grammar, answers: @answers() }
+}
+
+spec fn has_reached(source: any Answerer, grammar: Grammar, progress: Progress) -> Bool {
+  transcript = source.transcript(grammar)
+  source.is_ready(grammar) and transcript.is_valid() and transcript.progress() == progress
+}
+
+pub spec fn has_outgrown(source: any Answerer, grammar: Grammar, max_size: Int) -> Bool {
+  source.is_ready(grammar)
+    and source.transcript(grammar).is_valid()
+    and source.transcript(grammar).message().size > max_size
 }
 
 // The message has more bytes than its caller allows.
@@ -83,11 +119,25 @@ pub data TooLong {}
 
 // Builds a message by asking for each of its choices in turn.
 pub fn replay(grammar: Grammar, max_size: Size, edit source: any Answerer) -> List<u8> {
+  proved require source.is_ready(grammar), source.answers().is_empty()
   claim if succeeds { result.size <= max_size }
+  claim if succeeds {
+    source.is_ready(grammar) and source.transcript(grammar).tells(result)
+  }
+
+  claim if fails TooLong(_) {
+    has_outgrown(source, grammar, max_size)
+  } else if fails {
+    source.is_stuck(grammar)
+  }
 
   var message = List<u8>(), kind: Size = no_line, ending = Ending.missing
   loop {
-    kind = source.answer(Question {
+    invariant has_reached(source, grammar, Progress { message, kind, ending })
+    invariant message.size <= max_size
+    decreases max_size - message.size
+
+    kind = source.answer(grammar, Question {
       site: kind_site,
       context: kind,
       last: first_form + grammar.forms.size - 1,
@@ -95,26 +145,53 @@ pub fn replay(grammar: Grammar, max_size: Size, edit source: any Answerer) -> Li
 
     if kind == no_line { return message }
     if kind == plain_line {
-      replay_plain_line(edit message, max_size, edit source)
+      replay_plain_line(grammar, edit message, max_size, edit source)
     } else {
       replay_form(grammar, kind - first_form, edit message, max_size, edit source)
     }
 
     context = kind * Ending.all.size + Int(ending)
-    ending =
-      Ending.all[source.answer(Question { site: ending_site, context, last: Ending.all.size - 1 })]
+    ending = Ending.all[
+      source.answer(grammar, Question { site: ending_site, context, last: Ending.all.size - 1 })
+    ]
     message.extend(ending.spelling)
     if message.size > max_size { fail TooLong {} }
     if ending is :missing { return message }
   }
 }
 
-fn replay_plain_line(edit message: List<u8>, max_size: Size, edit source: any Answerer) {
-  is_verbatim = source.answer(Question { site: is_verbatim_site, last: 1 }) == 1
+fn replay_plain_line(
+  grammar: Grammar,
+  edit message: List<u8>,
+  max_size: Size,
+  edit source: any Answerer,
+) {
+  spec line = (old source).transcript(grammar).progress()
+
+  proved require has_reached(source, grammar, Progress { ..line, stage: :is_verbatim, message })
+  claim if succeeds {
+    has_reached(source, grammar, Progress { ..line, stage: :ending, message })
+  }
+
+  claim message.size >= old message.size
+  claim if fails TooLong(_) {
+    has_outgrown(source, grammar, max_size)
+  } else if fails {
+    source.is_stuck(grammar)
+  }
+
+  is_verbatim = source.answer(grammar, Question { site: is_verbatim_site, last: 1 }) == 1
   verbatim_byte = Question { site: verbatim_byte_site, last: 255 }
   var recent = RecentBytes.new()
   while message.size <= max_size {
-    byte = u8(source.answer(if is_verbatim { verbatim_byte } else { recent.next_question() }))
+    invariant has_reached(source, grammar, Progress {
+      ..line,
+      stage: :plain_byte(is_verbatim, recent),
+      message,
+    })
+
+    byte =
+      u8(source.answer(grammar, if is_verbatim { verbatim_byte } else { recent.next_question() }))
     if byte == end_of_plain_line { return }
     message.push(byte)
     recent.push(byte)
@@ -130,9 +207,41 @@ fn replay_form(
   max_size: Size,
   edit source: any Answerer,
 ) {
+  spec line = Progress {
+    ..(old source).transcript(grammar).progress(),
+    stage: :kind,
+    message: old message,
+  }
+
+  proved require form < grammar.forms.size
+  proved require has_reached(source, grammar, line.walk(grammar, Place {
+    node: grammar.forms[form],
+  }))
+
+  claim if succeeds {
+    has_reached(source, grammar, Progress { ..line, stage: :ending, message })
+  }
+
+  claim message.size >= old message.size
+  claim if fails TooLong(_) {
+    has_outgrown(source, grammar, max_size)
+  } else if fails {
+    source.is_stuck(grammar)
+  }
+
   // `rounds` has how many rounds each open repeat has made, with the innermost last.
   var node = grammar.forms[form], rounds = List<Size>()
   while message.size <= max_size {
+    spec place = Place { node, rounds }
+
+    invariant node < grammar.nodes.size and rounds.size == grammar.nesting[node].depth
+    invariant has_reached(source, grammar, Progress { ..line, message }.walk(grammar, place))
+    invariant message.size >= old message.size
+
+    // Each round writes a byte, so their count can't overflow.
+    invariant every made in rounds { made <= message.size + Int(place.must_write(grammar)) }
+    decreases (max_size + 1 - message.size, place.levels_to_go(grammar), node)
+
     node = match grammar.nodes[node] {
       :end_of_line => return
       :wording(wording) => {
@@ -140,16 +249,20 @@ fn replay_form(
         wording.next
       }
       :branch(branch) => {
-        branch.targets[source.answer(Question { site: branch.site, last: branch.targets.size - 1 })]
+        branch.targets[
+          source.answer(grammar, Question { site: branch.site, last: branch.targets.size - 1 })
+        ]
       }
       :names(names) => {
         message.extend(
-          names.list[source.answer(Question { site: names.site, last: names.list.size - 1 })]
+          names.list[
+            source.answer(grammar, Question { site: names.site, last: names.list.size - 1 })
+          ]
         )
         names.next
       }
       :number(number) => {
-        replay_number(number, edit message, edit source)
+        replay_number(grammar, number, edit message, edit source)
         number.next
       }
       :start_repeat(repeat) => {
@@ -157,8 +270,12 @@ fn replay_form(
         repeat.next
       }
       :repeat(repeat) => {
-        made = rounds.pop() else panic("a repeat is only reached through its start")
-        choice = source.answer(Question {
+        prove grammar.nesting[repeat.next].depth >= 0 by {
+          prove is_sound(grammar.nodes[repeat.next], repeat.next, grammar.nesting, grammar.sites)
+        }
+
+        made = rounds.pop() else never
+        choice = source.answer(grammar, Question {
           site: repeat.site,
           context: min(made, round_contexts - 1),
           first: if repeat.times.max == made { stop_repeating } else { another_round },
@@ -179,11 +296,53 @@ fn replay_form(
 }
 
 // Only the digits that keep the number in its range are offered, so no room is spent on the others.
-fn replay_number(number: Number, edit message: List<u8>, edit source: any Answerer) {
-  extra_width = source.answer(Question { site: number.site, last: number.digits_by_width.size - 1 })
+fn replay_number(
+  grammar: Grammar,
+  number: Number,
+  edit message: List<u8>,
+  edit source: any Answerer,
+) {
+  spec start = (old source).transcript(grammar).progress()
+  spec next = Place { node: number.next, rounds: start.rounds() }
+
+  proved require has_reached(source, grammar, Progress { ..start, message })
+  proved require start.stage is :node(place)
+    and identical(grammar.nodes.get(place.node), some(:number(number)))
+  claim if succeeds {
+    message.size > old message.size
+      and has_reached(
+        source,
+        grammar,
+        Progress { ..start, stage: :kind, message }.walk(grammar, next),
+      )
+  }
+
+  claim message.size >= old message.size
+  claim if fails { source.is_stuck(grammar) }
+
+  extra_width =
+    source.answer(grammar, Question { site: number.site, last: number.digits_by_width.size - 1 })
   var value = 0
-  for place in number.digits_by_width[extra_width] {
-    digit = source.answer(Question {
+  places = number.digits_by_width[extra_width]
+  for done, place in places {
+    spec spelling = Spelling { left: places[done..], value, next }
+
+    invariant has_reached(
+      source,
+      grammar,
+      Progress { ..start, stage: :kind, message }.spell(grammar, spelling),
+    )
+    invariant if done == 0 {
+      value == 0
+    } else {
+      places[done - 1].low <= value <= places[done - 1].high
+    }
+
+    invariant message.size == old message.size + done
+
+    // Without this, the search for `decode`'s proof of no panics gets lost.
+    prove 0 <= place.low and 0 <= value * 10 <= place.high
+    digit = source.answer(grammar, Question {
       site: place.site,
       context: value % digit_contexts,
       first: max(place.low - value * 10, 0),
@@ -196,23 +355,37 @@ fn replay_number(number: Number, edit message: List<u8>, edit source: any Answer
 }
 
 // Answers with the choices of a message.
-pub type Script { choices: List<Size>, answered: Size = 0 }
+pub type Script {
+  choices: List<Size>,
+  answered: Size = 0,
+  given: ProofOnly<List<Answer>> = proof_only([]),
+}
 
 pub fn Script.of(grammar: Grammar, message: Str, is_verbatim: fn(Str) -> Bool) -> Script {
+  claim result.answers().is_empty()
+
   Script { choices: of_message(grammar, message, is_verbatim) }
 }
 
 pub Script is Answerer {
-  inline fn answer(edit self, question: Question) -> Size {
+  spec fn answers(self) -> [Answer] { @given }
+
+  inline fn answer(edit self, grammar: Grammar, question: Question) -> Size {
     choice = @choices.get(@answered) else panic("a message had too few choices")
     if not question.first <= choice <= question.last { panic("a choice wasn't among its options") }
     @answered += 1
+    @given = proof_only(@given + [Answer { question, option: choice }])
     choice
   }
 }
 
 // Asks `source`, which follows the message's script, each of the message's questions.
 pub fn retell(grammar: Grammar, message: Str, edit source: any Answerer) {
+  proved require source.is_ready(grammar), source.answers().is_empty()
+  claim if succeeds {
+    source.is_ready(grammar) and source.transcript(grammar).tells(message)
+  }
+
   replayed = replay(grammar, message.size, edit source) catch TooLong(_) {
     panic("a message's choices made a longer message")
   }

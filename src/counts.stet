@@ -1,6 +1,6 @@
 // How often each choice was made in the samples.
 
-import ./choices { Answerer, Question, Script }
+import ./choices { Answer, Answerer, Question, Script, Transcript }
 import ./grammar { Grammar, Site }
 
 // How many times an option was chosen in a context.
@@ -70,8 +70,10 @@ pub fn Counts.of(grammar: Grammar, samples: [Text]) -> Counts {
 type Counter { script: Script, seen: List<Map<(Size, Size), Int>> }
 
 Counter is Answerer {
-  fn answer(edit self, question: Question) -> Size {
-    option = @script.answer(question)
+  spec fn answers(self) -> [Answer] { @script.answers() }
+
+  fn answer(edit self, grammar: Grammar, question: Question) -> Size {
+    option = @script.answer(grammar, question)
     if not question.has_one_answer() { @seen[question.site].increment((question.context, option)) }
     option
   }

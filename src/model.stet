@@ -7,7 +7,7 @@
 
 import ./choices { Question, RecentBytes }
 import ./counts { Counts, Tally, max_total }
-import ./grammar { Grammar, Options, Site }
+import ./grammar { Grammar, Options, Site, plain_byte_site }
 import ./range_coder { rises }
 
 // Odds are fractions of this.
@@ -22,6 +22,7 @@ const reserve = certain / 256
 data SiteTables { bounds: List<u32> = [], table_at: List<Size> = [] }
 
 pub type Model { sites: List<SiteTables> }
+  claim plain_byte_site < @sites.size and @sites[plain_byte_site].cover(256)
 
 // Every site has a table for every context, which gives each of its options a share.
 pub spec fn Model.covers(self, grammar: Grammar) -> Bool {
@@ -66,7 +67,9 @@ pub proof fn every_answer_has_a_share(model: Model, grammar: Grammar, question: 
 
 // The bounds of the shares of a question's possible answers.
 pub inline fn Model.bounds(self, question: Question) -> [u32] {
+  proved require rises(@shares(question))
   claim result == @shares(question)
+  claim never panics
 
   tables = @sites[question.site]
   start = tables.table_at.get(question.context) else 0

@@ -1,11 +1,31 @@
 // Range-codes a message's choices by a model's odds, and reads them back.
 
-import ./choices { Answerer, Question, Script }
+import ./choices { Answer, Answerer, Question, Script, Transcript }
 import ./grammar { Grammar }
-import ./model { Model }
-import ./range_coder { Damaged, Decoder, Encoder }
+import ./model { Model, every_answer_has_a_share }
+import ./range_coder { Damaged, Decoder, Encoder, Interval }
+
+// The range coder's interval after a transcript's answers.
+spec fn interval_of(model: Model, transcript: Transcript) -> Interval {
+  decreases transcript.answers.size
+  claim result.is_valid()
+
+  last = transcript.answers.last() else return Interval {}
+  after_answer(interval_of(model, transcript.earlier()), model, last)
+}
+
+spec fn after_answer(interval: Interval, model: Model, answer: Answer) -> Interval {
+  Answer { question, option } = answer
+  if question.has_one_answer() {
+    interval
+  } else {
+    interval.narrowed(model.shares(question), option - question.first)
+  }
+}
 
 pub fn write(grammar: Grammar, model: Model, message: Str) -> List<u8> {
+  proved require model.covers(grammar)
+
   script = Script.of(grammar, message, line => model.prefers_verbatim(line))
   var writer = Writer { model, script, encoder: Encoder.new() }
   choices.retell(grammar, message, edit writer)
@@ -13,7 +33,13 @@ pub fn write(grammar: Grammar, model: Model, message: Str) -> List<u8> {
 }
 
 pub fn read(grammar: Grammar, model: Model, packet: [u8], max_size: Size) -> List<u8> {
+  proved require model.covers(grammar)
+  claim if succeeds { result.size <= max_size }
+  claim never panics
+  claim terminates
+
   var reader = Reader { model, decoder: Decoder.new(packet) }
+
   message = choices.replay(grammar, max_size, edit reader)
   reader.decoder.finish()
   message
@@ -22,8 +48,16 @@ pub fn read(grammar: Grammar, model: Model, packet: [u8], max_size: Size) -> Lis
 type Writer { model: read Model, script: Script, encoder: Encoder }
 
 Writer is Answerer {
-  inline fn answer(edit self, question: Question) -> Size {
-    option = @script.answer(question)
+  spec fn answers(self) -> [Answer] { @script.answers() }
+
+  spec fn is_ready(self, grammar: Grammar) -> Bool {
+    told = @script.transcript(grammar)
+    @model.covers(grammar) and @encoder.interval() == interval_of(@model, told)
+  }
+
+  inline fn answer(edit self, grammar: Grammar, question: Question) -> Size {
+    proof every_answer_has_a_share(@model, grammar, question)
+    option = @script.answer(grammar, question)
     if not question.has_one_answer() {
       @encoder.put(@model.bounds(question), option - question.first)
     }
@@ -32,11 +66,38 @@ Writer is Answerer {
   }
 }
 
-type Reader { model: read Model, decoder: Decoder }
+type Reader { model: read Model, decoder: Decoder, given: ProofOnly<List<Answer>> = proof_only([]) }
 
 Reader is Answerer {
-  inline fn answer(edit self, question: Question) -> Size fails Damaged {
-    if question.has_one_answer() { return question.first }
-    question.first + @decoder.next(@model.bounds(question))
+  spec fn answers(self) -> [Answer] { @given }
+
+  spec fn is_ready(self, grammar: Grammar) -> Bool {
+    @model.covers(grammar) and @decoder.interval() == interval_of(@model, @transcript(grammar))
   }
+
+  spec fn is_stuck(self, grammar: Grammar) -> Bool {
+    is_dead_end(@model, @transcript(grammar), @decoder.packet)
+  }
+
+  inline fn answer(edit self, grammar: Grammar, question: Question) -> Size fails Damaged {
+    claim never panics
+
+    proof every_answer_has_a_share(@model, grammar, question)
+    option = question.first
+      + if question.has_one_answer() { 0 } else { @decoder.next(@model.bounds(question)) }
+    @given = proof_only(@given + [Answer { question, option }])
+    option
+  }
+}
+
+// The packet led to these answers, but it's in the share of no answer to the next question.
+spec fn is_dead_end(model: Model, told: Transcript, packet: [u8]) -> Bool {
+  told.is_valid()
+    and interval_of(model, told).has(packet)
+    and not told.tells(told.message())
+    and every next: Answer {
+      if told.allows(next) {
+        not after_answer(interval_of(model, told), model, next).has(packet)
+      }
+    }
 }

@@ -1,6 +1,6 @@
 // Lists the questions that a message is asked, for tests to look at.
 
-import ./choices { Answerer, Question, Script }
+import ./choices { Answer, Answerer, Question, Script, Transcript }
 import ./grammar { Grammar }
 
 // Each question that has more than one answer, with the message's answer to it.
@@ -13,8 +13,10 @@ pub fn real_choices(grammar: Grammar, message: Str) -> List<(Question, Size)> {
 type Recorder { script: Script, heard: List<(Question, Size)> = [] }
 
 Recorder is Answerer {
-  fn answer(edit self, question: Question) -> Size {
-    option = @script.answer(question)
+  spec fn answers(self) -> [Answer] { @script.answers() }
+
+  fn answer(edit self, grammar: Grammar, question: Question) -> Size {
+    option = @script.answer(grammar, question)
     if not question.has_one_answer() { @heard.push((question, option)) }
     option
   }
