@@ -66,14 +66,32 @@ fn Codec.of_counts(take grammar: Grammar, take counts: Counts) -> Codec {
 // two ends of a link should compare these once, before they send any.
 pub fn Codec.fingerprint(self) -> u32 { saved.checksum(@grammar, @counts) }
 
+// The packet is the range coding of some choices that make the message.
+pub spec fn Codec.carries(self, packet: [u8], message: [u8]) -> Bool {
+  packets.carries(@grammar, @model, packet, message)
+}
+
 // Makes a packet of any text. Lines that don't parse travel as plain text.
-pub fn Codec.encode(self, message: Str) -> List<u8> { packets.write(@grammar, @model, message) }
+pub fn Codec.encode(self, message: Str) -> List<u8> {
+  claim @carries(result, message)
+
+  packets.write(@grammar, @model, message)
+}
 
 // Returns the message in a packet. A packet that was cut short or added to is always refused, but
 // there's no checksum. A small packet can hold a long message, so give a limit for untrusted input.
 pub fn Codec.decode(self, packet: [u8], max_size: Size = system.default_decode_limit) -> Text
     fails DecodeError {
   claim if succeeds { result.size <= max_size }
+
+  // It accepts the packets that carry a message within the limit, and no others.
+  claim if succeeds { @carries(packet, result) }
+  claim every sent: Text {
+    if @carries(packet, sent) {
+      if sent.size <= max_size { succeeds and result == sent } else { fails :longer_than(_) }
+    }
+  }
+
   claim never panics
   claim terminates
 
@@ -103,6 +121,20 @@ pub fn Codec.classify(self, message: Str) -> List<Line> {
   }
 
   lines
+}
+
+// No packet is the start of a longer one.
+pub proof fn Codec.no_packet_starts_another(self, packet: [u8], longer: [u8]) {
+  require packet.is_prefix_of(longer)
+  claim every a: Text {
+    every b: Text {
+      if @carries(packet, a) and @carries(longer, b) { packet.size == longer.size }
+    }
+  }
+
+  if packet.size < longer.size {
+    packets.no_packet_starts_another(@grammar, @model, packet, longer)
+  }
 }
 
 // Loading what a codec saved gives that very codec.

@@ -1,9 +1,26 @@
 // Range-codes a message's choices by a model's odds, and reads them back.
 
+part packet_lemmas
+
 import ./choices { Answer, Answerer, Question, Script, Transcript }
 import ./grammar { Grammar }
 import ./model { Model, every_answer_has_a_share }
 import ./range_coder { Damaged, Decoder, Encoder, Interval }
+
+// The packet is the range coding of some answers that make the message.
+pub spec fn carries(grammar: Grammar, model: Model, packet: [u8], message: [u8]) -> Bool {
+  opaque
+
+  any told: Transcript {
+    is_sent_as(grammar, model, told, packet) and told.message() == message
+  }
+}
+
+pub spec fn is_sent_as(grammar: Grammar, model: Model, told: Transcript, packet: [u8]) -> Bool {
+  identical(told.grammar, grammar)
+    and told.is_complete()
+    and interval_of(model, told).ends_as(packet)
+}
 
 // The range coder's interval after a transcript's answers.
 spec fn interval_of(model: Model, transcript: Transcript) -> Interval {
@@ -25,23 +42,42 @@ spec fn after_answer(interval: Interval, model: Model, answer: Answer) -> Interv
 
 pub fn write(grammar: Grammar, model: Model, message: Str) -> List<u8> {
   proved require model.covers(grammar)
+  claim carries(grammar, model, result, message)
 
   script = Script.of(grammar, message, line => model.prefers_verbatim(line))
   var writer = Writer { model, script, encoder: Encoder.new() }
   choices.retell(grammar, message, edit writer)
-  writer.encoder.finish()
+  spec told = writer.transcript(grammar)
+  packet = writer.encoder.finish()
+  prove is_sent_as(grammar, model, told, packet)
+  packet
 }
 
 pub fn read(grammar: Grammar, model: Model, packet: [u8], max_size: Size) -> List<u8> {
   proved require model.covers(grammar)
-  claim if succeeds { result.size <= max_size }
+  claim if succeeds {
+    result.size <= max_size and carries(grammar, model, packet, result)
+  }
+
+  claim every sent: List<u8> {
+    if carries(grammar, model, packet, sent) {
+      if sent.size <= max_size { succeeds and result == sent } else { fails choices.TooLong(_) }
+    }
+  }
+
   claim never panics
   claim terminates
 
   var reader = Reader { model, decoder: Decoder.new(packet) }
 
-  message = choices.replay(grammar, max_size, edit reader)
+  message = choices.replay(grammar, max_size, edit reader) catch error {
+    proof reader.is_on_course(grammar)
+    fail error
+  }
+
+  proof reader.is_on_course(grammar)
   reader.decoder.finish()
+  prove is_sent_as(grammar, model, reader.transcript(grammar), packet)
   message
 }
 
@@ -94,7 +130,7 @@ Reader is Answerer {
 spec fn is_dead_end(model: Model, told: Transcript, packet: [u8]) -> Bool {
   told.is_valid()
     and interval_of(model, told).has(packet)
-    and not told.tells(told.message())
+    and not told.is_complete()
     and every next: Answer {
       if told.allows(next) {
         not after_answer(interval_of(model, told), model, next).has(packet)

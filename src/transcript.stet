@@ -24,9 +24,11 @@ pub spec fn Transcript.asks(self, question: Question) -> Bool {
   @progress().asks(@grammar, question) and question.fits(@grammar)
 }
 
-// The answers make this message, and no more are due.
+// No more answers are due.
+pub spec fn Transcript.is_complete(self) -> Bool { @is_valid() and @progress().stage is :done }
+
 pub spec fn Transcript.tells(self, message: [u8]) -> Bool {
-  @is_valid() and @progress().stage is :done and @message() == message
+  @is_complete() and @message() == message
 }
 
 pub spec fn Transcript.message(self) -> [u8] { @progress().message }
@@ -48,6 +50,25 @@ spec fn Transcript.progress(self) -> Progress {
 
   last = @answers.last() else return Progress {}
   @earlier().progress().after(@grammar, last.option)
+}
+
+// The start of a valid transcript is either all of it, or is waiting for its next answer.
+pub proof fn starts_lead_on(start: Transcript, whole: Transcript) {
+  require start.is_start_of(whole), whole.is_valid()
+  decreases whole.answers.size
+  claim start.is_valid() and start.message().size <= whole.message().size
+  claim if whole.answers.get(start.answers.size) is some(next) {
+    start.allows(next) and not start.is_complete()
+  } else {
+    identical(start, whole)
+  }
+
+  if start.answers.size < whole.answers.size { starts_lead_on(start, whole.earlier()) }
+}
+
+pub proof fn one_question_is_due(told: Transcript, a: Question, b: Question) {
+  require told.asks(a), told.asks(b)
+  claim a == b
 }
 
 // `kind` and `ending` are the latest that were chosen.

@@ -1,0 +1,133 @@
+// Why a packet can only be read in one way.
+
+part of packets
+
+// Both transcripts could be read from the packet, and one of them is complete.
+spec fn are_rivals(model: Model, told: Transcript, whole: Transcript, packet: [u8]) -> Bool {
+  model.covers(whole.grammar)
+    and identical(told.grammar, whole.grammar)
+    and told.is_valid()
+    and whole.is_complete()
+    and interval_of(model, told).has(packet)
+    and interval_of(model, whole).has(packet)
+}
+
+// They can't part ways, since the same answers lead to the same question, and the packet is in the
+// share of only one of its options.
+proof fn rivals_agree(model: Model, told: Transcript, whole: Transcript, packet: [u8]) {
+  require are_rivals(model, told, whole, packet)
+  decreases told.answers.size
+  claim told.is_start_of(whole)
+
+  if told.answers.last() is some(last) {
+    earlier = told.earlier()
+    starts_have_the_packet(model, earlier, told, packet)
+    rivals_agree(model, earlier, whole, packet)
+    choices.starts_lead_on(earlier, whole)
+    next = whole.answers[earlier.answers.size]
+    starts_have_the_packet(model, earlier.then(next), whole, packet)
+    choices.one_question_is_due(earlier, last.question, next.question)
+    answers_are_apart(model, earlier, last, next, packet)
+  }
+}
+
+proof fn answers_are_apart(model: Model, told: Transcript, a: Answer, b: Answer, packet: [u8]) {
+  spec interval = interval_of(model, told)
+
+  require model.covers(told.grammar), told.allows(a), told.allows(b), a.question == b.question
+  require after_answer(interval, model, a).has(packet), after_answer(interval, model, b).has(packet)
+
+  claim a == b
+
+  every_answer_has_a_share(model, told.grammar, a.question)
+  if a.option != b.option {
+    lower = min(a.option, b.option) - a.question.first
+    higher = max(a.option, b.option) - a.question.first
+    range_coder.shares_are_apart(interval, model.shares(a.question), lower, higher, packet)
+  }
+}
+
+proof fn starts_have_the_packet(model: Model, start: Transcript, whole: Transcript, packet: [u8]) {
+  require start.is_start_of(whole), interval_of(model, whole).has(packet)
+  decreases whole.answers.size
+  claim interval_of(model, start).has(packet)
+
+  if start.answers.size < whole.answers.size {
+    Answer { question, option } = whole.answers[whole.answers.size - 1]
+    before = interval_of(model, whole.earlier())
+    if not question.has_one_answer() {
+      range_coder.shares_are_inside(before, model.shares(question), option - question.first, packet)
+    }
+
+    starts_have_the_packet(model, start, whole.earlier(), packet)
+  } else {
+    prove identical(start, whole)
+  }
+}
+
+spec fn leads_to(model: Model, told: Transcript, packet: [u8], message: [u8]) -> Bool {
+  told.message().size <= message.size
+    and not is_dead_end(model, told, packet)
+    and (not told.is_complete()
+      or (told.message() == message and interval_of(model, told).ends_as(packet)))
+}
+
+// However far a reader has got in a real packet, it's on its way to that packet's message.
+proof fn readers_stay_on_course(model: Model, told: Transcript, packet: [u8], message: [u8]) {
+  require model.covers(told.grammar), carries(told.grammar, model, packet, message)
+  require told.is_valid(), interval_of(model, told).has(packet)
+
+  claim leads_to(model, told, packet, message)
+
+  prove every whole: Transcript {
+    if is_sent_as(told.grammar, model, whole, packet) {
+      told.message().size <= whole.message().size
+        and not is_dead_end(model, told, packet)
+        and (identical(told, whole) or not told.is_complete())
+    }
+  } by {
+    range_coder.endings_stay_inside(interval_of(model, whole), packet, packet)
+    rivals_agree(model, told, whole, packet)
+    choices.starts_lead_on(told, whole)
+    if told.answers.size < whole.answers.size {
+      starts_have_the_packet(model, told.then(whole.answers[told.answers.size]), whole, packet)
+    }
+  }
+}
+
+// The same, wherever a replay has left its reader.
+proof fn Reader.is_on_course(self, grammar: Grammar) {
+  spec told = @transcript(grammar)
+  spec packet = @decoder.packet
+
+  require @model.covers(grammar), told.is_valid(), interval_of(@model, told).has(packet)
+
+  claim every sent: List<u8> {
+    if carries(grammar, @model, packet, sent) { leads_to(@model, told, packet, sent) }
+  } by {
+    readers_stay_on_course(@model, told, packet, sent)
+  }
+}
+
+// No packet is the start of a longer one.
+pub proof fn no_packet_starts_another(grammar: Grammar, model: Model, packet: [u8], longer: [u8]) {
+  require model.covers(grammar), packet.is_prefix_of(longer), packet.size < longer.size
+  claim every a: List<u8> {
+    every b: List<u8> {
+      not (carries(grammar, model, packet, a) and carries(grammar, model, longer, b))
+    }
+  }
+
+  prove every short: Transcript {
+    every long: Transcript {
+      if is_sent_as(grammar, model, short, packet) and is_sent_as(grammar, model, long, longer) {
+        packet.size == longer.size
+      }
+    }
+  } by {
+    range_coder.endings_stay_inside(interval_of(model, short), packet, longer)
+    range_coder.endings_stay_inside(interval_of(model, long), longer, longer)
+    rivals_agree(model, short, long, longer)
+    choices.starts_lead_on(short, long)
+  }
+}
