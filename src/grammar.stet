@@ -272,6 +272,8 @@ fn Grammar.compile_names(edit self, list: [Text], next: Size) -> Size fails Mist
   if list.is_empty() { fail :nothing_to_choose }
   var positions = Map<List<u8>, Size>(), lengths = List<Size>()
   for position, name in list {
+    invariant are_positions(positions, list)
+
     if name.has('\n') { fail :line_break }
     _ = positions.get_or_insert(name.bytes, position)
     lengths.push_unique(name.size)

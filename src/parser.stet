@@ -3,7 +3,9 @@
 // The search keeps its own stack, so a long line can't overflow the real one. It remembers its dead
 // ends and never enters one twice, so an ambiguous grammar doesn't take exponential time.
 
-import ./grammar { Grammar, Names, Number, Repeat }
+part parser_proof
+
+import ./grammar { Grammar, Names, Number, Repeat, are_positions }
 
 // A repeat's two options, in the order that they're tried.
 pub const another_round = 0
@@ -38,12 +40,17 @@ pub type Parser {
   quotas: List<Quota> = [],
   quota_ids: Map<Quota, QuotaId> = Map(),
 }
+  claim every quota in @quotas { no_quota_id <= quota.outer < @quotas.size }
+  claim every _, id in @quota_ids { 0 <= id < @quotas.size }
 
 pub fn Parser.new() -> Parser { Parser {} }
 
 // Returns the earliest form that parses the whole line, and adds the choices that were made within
 // it, from left to right.
 pub fn Parser.parse(edit self, grammar: Grammar, line: [u8], edit choices: List<Size>) -> Size? {
+  claim never panics
+  claim terminates
+
   @dead_ends.clear()
   @path.clear()
   for form, start in grammar.forms {
@@ -69,12 +76,21 @@ fn Parser.add_choices(self, grammar: Grammar, line: [u8], edit choices: List<Siz
 }
 
 fn Parser.search(edit self, grammar: Grammar, line: [u8], start: Size) -> Bool {
+  proved require start < grammar.nodes.size, @path.is_empty()
+  claim if result { @is_in(grammar, line) and @has_chosen() } else { @path.is_empty() }
+  claim never panics
+
   var state = State { node: start, at: 0, quota: no_quota }
   loop {
+    invariant @is_in(grammar, line) and @has_chosen() and state.is_in(grammar, line, @quotas.size)
+    decreases @work(grammar, line) + Fork { state }.work(grammar, line)
+
+    spec here = Fork { state }
     match grammar.nodes[state.node] {
       :end_of_line => if state.at == line.size { return true }
       :wording(wording) => if line[state.at..].starts_with(wording.text) {
         state = state.advance(wording.next, wording.text.size)
+        proof steps_use_up_work(here, 1, state, grammar, line)
         continue
       }
       :start_repeat(repeat) => {
@@ -86,6 +102,7 @@ fn Parser.search(edit self, grammar: Grammar, line: [u8], start: Size) -> Bool {
         }
 
         state.node = repeat.next
+        proof steps_use_up_work(here, 1, state, grammar, line)
         continue
       }
       :branch(_) | :names(_) | :number(_) | :repeat(_) => {
@@ -99,7 +116,22 @@ fn Parser.search(edit self, grammar: Grammar, line: [u8], start: Size) -> Bool {
 
 // Takes the next option of the latest fork that has one left, and drops the forks after it.
 fn Parser.take_next_option(edit self, grammar: Grammar, line: [u8]) -> State? {
+  proved require @is_in(grammar, line), every i in 0..@path.size - 1 { @path[i].tried > 0 }
+  claim @is_in(grammar, line) and @has_chosen()
+  claim if result is some(next) {
+    next.is_in(grammar, line, @quotas.size)
+      and @work(grammar, line) + Fork { state: next }.work(grammar, line)
+        < (old self).work(grammar, line)
+  } else {
+    @path.is_empty()
+  }
+
+  claim never panics
+
   loop {
+    invariant @is_in(grammar, line) and every i in 0..@path.size - 1 { @path[i].tried > 0 }
+    invariant @work(grammar, line) <= (old self).work(grammar, line)
+
     Fork { state, tried } = try @path.pop()
     move: Move? = match grammar.nodes[state.node] {
       :branch(branch) => {
@@ -109,10 +141,12 @@ fn Parser.take_next_option(edit self, grammar: Grammar, line: [u8]) -> State? {
       :names(names) => next_name(names, line, state, tried)
       :number(number) => next_number(number, line, state, tried)
       :repeat(repeat) => @next_round(repeat, line, state, tried)
-      :wording(_) | :start_repeat(_) | :end_of_line => panic("only a choice makes a fork")
+      :wording(_) | :start_repeat(_) | :end_of_line => never
     }
 
     if move is some(Move { option, to }) {
+      prove Move { option, to }.follows(Fork { state, tried }, grammar, line, @quotas.size)
+      proof steps_use_up_work(Fork { state, tried }, option + 1, to, grammar, line)
       @path.push(Fork { state, tried: option + 1 })
       return to
     }
@@ -128,8 +162,22 @@ fn Parser.is_dead_end(self, state: State) -> Bool {
 }
 
 fn next_name(names: Names, line: [u8], state: State, tried: Size) -> Move? {
+  proved require are_positions(names.positions, names.list)
+  claim if result is some(Move { option, to }) {
+    tried <= option < names.list.size
+      and to.at == state.at + names.list[option].size
+      and to.at <= line.size
+      and to.node == names.next
+      and to.quota == state.quota
+  }
+
   var earliest = names.list.size
   for length in names.lengths {
+    invariant earliest <= names.list.size
+    invariant if names.list.get(earliest) is some(name) {
+      tried <= earliest and state.at + name.size <= line.size
+    }
+
     word = line.slice(state.at, state.at + length) else continue
     position = names.positions.get(word) else continue
     if tried <= position < earliest { earliest = position }
@@ -141,9 +189,22 @@ fn next_name(names: Names, line: [u8], state: State, tried: Size) -> Move? {
 
 // A number's options are its widths, from the widest down.
 fn next_number(number: Number, line: [u8], state: State, tried: Size) -> Move? {
+  claim if result is some(Move { option, to }) {
+    tried <= option < number.digits_by_width.size
+      and to.at == state.at + number.min_width + number.digits_by_width.size - 1 - option
+      and to.at <= line.size
+      and (every at in state.at..to.at { line[at].is_digit() })
+      and to.node == number.next
+      and to.quota == state.quota
+  }
+
   max_width = number.min_width + number.digits_by_width.size - 1
   var value = 0, width = 0
-  for byte in line[state.at..].first_items(max_width - tried) {
+  for done, byte in line[state.at..].first_items(max_width - tried) {
+    invariant width == done
+      and value >= 0
+      and every at in state.at..state.at + width { line[at].is_digit() }
+
     if not byte.is_digit() { break }
     longer = i128(value) * 10 + (byte - '0')
     if longer > number.high { break }
@@ -177,6 +238,9 @@ fn Parser.next_round(self, repeat: Repeat, line: [u8], state: State, tried: Size
 }
 
 fn Parser.id_of(edit self, quota: Quota) -> QuotaId {
+  proved require no_quota_id <= quota.outer < @quotas.size
+  claim no_quota_id <= result < @quotas.size and @quotas.size >= old @quotas.size
+
   if quota == no_quota { return no_quota_id }
   id = @quota_ids.get_or_insert(quota, @quotas.size)
   if id == @quotas.size { @quotas.push(quota) }

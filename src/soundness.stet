@@ -19,6 +19,7 @@ pub spec fn is_sound(node: Node, at: Int, nesting: [Nesting], sites: [Site]) -> 
     }
     :names(names) => {
       has_site(sites, names.site, names.list.size, 1)
+        and are_positions(names.positions, names.list)
         and leads_to(nesting, at, names.next, every name in names.list { name.size > 0 })
     }
     :number(number) => number.is_sound(sites) and leads_to(nesting, at, number.next, true)
@@ -54,6 +55,10 @@ pub spec fn starts_its_repeat(
   repeat.times == start.times
     and repeat.next < nesting.size
     and (repeat.times.min > 0 or nesting[repeat.next].must_write or not here.must_write)
+}
+
+pub spec fn are_positions(positions: Map<List<u8>, Size>, list: [Text]) -> Bool {
+  every word, position in positions { position < list.size and list[position].bytes == word }
 }
 
 pub spec fn has_site(sites: [Site], site: Int, options: Int, contexts: Int) -> Bool {
