@@ -75,6 +75,9 @@ pub spec fn Codec.carries(self, packet: [u8], message: [u8]) -> Bool {
 pub fn Codec.encode(self, message: Str) -> List<u8> {
   claim @carries(result, message)
 
+  // An irregular line never forces another into plain text.
+  claim packets.is_sent_line_by_line(@grammar, @model, result, message)
+
   packets.write(@grammar, @model, message)
 }
 

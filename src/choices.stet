@@ -13,7 +13,7 @@ import ./grammar {
   Ending, Grammar, Number, digit_contexts, ending_site, first_form, is_sound, is_verbatim_site,
   kind_site, no_line, plain_byte_site, plain_line, round_contexts, verbatim_byte_site,
 }
-import ./parser { Parser, another_round, stop_repeating }
+import ./parser { Parser, another_round, parse_alone, stop_repeating }
 
 // Asks for one of a site's options, of which only those from `first` to `last` are possible here.
 pub data Question { site: Size, context: Size = 0, first: Size = 0, last: Size }
@@ -31,6 +31,7 @@ pub fn first_line(text: Str) -> (Line, Str) {
   claim result.0.text.bytes + result.0.ending.spelling.bytes + result.1.bytes == text.bytes
   claim not result.0.text.has('\n')
   claim if result.0.ending is :missing { result.1.is_empty() }
+  claim never panics
 
   (line, after) = text.cut('\n')
   rest = after else return (Line { text: line, ending: :missing }, "")
@@ -38,28 +39,90 @@ pub fn first_line(text: Str) -> (Line, Str) {
   (Line { text: line, ending: :lf }, rest)
 }
 
-// `is_verbatim` is asked about each line that doesn't parse.
-pub fn of_message(grammar: Grammar, message: Str, is_verbatim: fn(Str) -> Bool) -> List<Size> {
-  var choices = List<Size>(), parser = Parser.new(), rest = message
-  while not rest.is_empty() {
-    (line, after) = first_line(rest)
-    rest = after
-    kind_at = choices.size
-    choices.push(plain_line)
-    if parser.parse(grammar, line.text, edit choices) is some(form) {
-      choices[kind_at] = first_form + form
-    } else {
-      choices.push(Int(is_verbatim(line.text)))
-      for byte in line.text.bytes { choices.push(byte) }
-      choices.push(end_of_plain_line)
-    }
+// The choices are those of each of the text's lines in turn, and each line's are its own.
+pub spec fn go_line_by_line(choices: [Size], grammar: Grammar, text: Str) -> Bool {
+  decreases text.size
 
-    choices.push(Int(line.ending))
-    if line.ending is :missing { return choices }
+  if text.is_empty() { return choices == [no_line] }
+  (line, rest) = first_line(text)
+  own = of_line(grammar, line, is_verbatim: choices.get(1) == 1)
+  if line.ending is :missing { return choices == own }
+  own.is_prefix_of(choices) and go_line_by_line(choices[own.size..], grammar, rest)
+}
+
+// A line is only plain if it doesn't parse by itself.
+spec fn of_line(grammar: Grammar, line: Line, is_verbatim: Bool) -> List<Size> {
+  ending = Size(Int(line.ending))
+  if parse_alone(grammar, line.text) is some(parsed) {
+    return [Size(first_form + parsed.form)] + parsed.choices + [ending]
   }
 
+  [Size(plain_line), Size(Int(is_verbatim))]
+    + spelled_out(line.text)
+    + [Size(end_of_plain_line), ending]
+}
+
+spec fn spelled_out(bytes: [u8]) -> List<Size> { bytes.map(byte => Size(byte)) }
+
+// `is_verbatim` is asked about each line that doesn't parse.
+pub fn of_message(grammar: Grammar, message: Str, is_verbatim: fn(Str) -> Bool) -> List<Size> {
+  claim go_line_by_line(result, grammar, message)
+
+  var choices = List<Size>(), parser = Parser.new(), rest = message
+  while not rest.is_empty() {
+    invariant every later: List<Size> {
+      if choices.size + later.size <= 1 << 48 and go_line_by_line(later, grammar, rest) {
+        go_line_by_line(choices + later, grammar, message)
+      }
+    }
+
+    (line, after) = first_line(rest)
+    spec start = choices.size
+    add_line(grammar, line, edit parser, edit choices, is_verbatim)
+    spec own = choices[start..]
+    prove if line.ending is :missing {
+      go_line_by_line(own, grammar, rest)
+    } else {
+      every later: List<Size> {
+        if go_line_by_line(later, grammar, after) { go_line_by_line(own + later, grammar, rest) }
+      }
+    }
+
+    if line.ending is :missing { return choices }
+    rest = after
+  }
+
+  prove go_line_by_line([no_line], grammar, rest)
   choices.push(no_line)
   choices
+}
+
+inline fn add_line(
+  grammar: Grammar,
+  line: Line,
+  edit parser: Parser,
+  edit choices: List<Size>,
+  is_verbatim: fn(Str) -> Bool,
+) {
+  claim choices == old choices + of_line(grammar, line, choices.get(old choices.size + 1) == 1)
+
+  kind_at = choices.size
+  choices.push(plain_line)
+  if parser.parse(grammar, line.text, edit choices) is some(form) {
+    choices[kind_at] = first_form + form
+  } else {
+    choices.push(Int(is_verbatim(line.text)))
+    spec before = choices
+    for done, byte in line.text.bytes {
+      invariant choices == before + spelled_out(line.text.bytes[..done])
+
+      choices.push(byte)
+    }
+
+    choices.push(end_of_plain_line)
+  }
+
+  choices.push(Int(line.ending))
 }
 
 const end_of_plain_line: u8 = '\n'
@@ -356,13 +419,17 @@ fn replay_number(
 
 // Answers with the choices of a message.
 pub type Script {
-  choices: List<Size>,
+  pub readonly choices: List<Size>,
   answered: Size = 0,
   given: ProofOnly<List<Answer>> = proof_only([]),
 }
+  claim @answered <= @choices.size and options_of(@given) == @choices[..@answered]
+
+pub spec fn options_of(answers: [Answer]) -> List<Size> { answers.map(answer => answer.option) }
 
 pub fn Script.of(grammar: Grammar, message: Str, is_verbatim: fn(Str) -> Bool) -> Script {
   claim result.answers().is_empty()
+  claim go_line_by_line(result.choices, grammar, message)
 
   Script { choices: of_message(grammar, message, is_verbatim) }
 }
@@ -377,6 +444,12 @@ pub Script is Answerer {
     @given = proof_only(@given + [Answer { question, option: choice }])
     choice
   }
+}
+
+pub fn Script.finish(self) {
+  claim options_of(@answers()) == @choices
+
+  if @answered != @choices.size { panic("a message had too many choices") }
 }
 
 // Asks `source`, which follows the message's script, each of the message's questions.

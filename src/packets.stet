@@ -16,6 +16,19 @@ pub spec fn carries(grammar: Grammar, model: Model, packet: [u8], message: [u8])
   }
 }
 
+// The packet is the range coding of the choices that each of the message's lines makes by itself.
+pub spec fn is_sent_line_by_line(
+  grammar: Grammar,
+  model: Model,
+  packet: [u8],
+  message: Str,
+) -> Bool {
+  any told: Transcript {
+    is_sent_as(grammar, model, told, packet)
+      and choices.go_line_by_line(choices.options_of(told.answers), grammar, message)
+  }
+}
+
 pub spec fn is_sent_as(grammar: Grammar, model: Model, told: Transcript, packet: [u8]) -> Bool {
   identical(told.grammar, grammar)
     and told.is_complete()
@@ -43,13 +56,17 @@ spec fn after_answer(interval: Interval, model: Model, answer: Answer) -> Interv
 pub fn write(grammar: Grammar, model: Model, message: Str) -> List<u8> {
   proved require model.covers(grammar)
   claim carries(grammar, model, result, message)
+  claim is_sent_line_by_line(grammar, model, result, message)
 
-  script = Script.of(grammar, message, line => model.prefers_verbatim(line))
+  script = Script.of(grammar, message, x => Model.prefers_verbatim(model, x))
+  spec wanted = script.choices
   var writer = Writer { model, script, encoder: Encoder.new() }
   choices.retell(grammar, message, edit writer)
+  writer.script.finish()
   spec told = writer.transcript(grammar)
   packet = writer.encoder.finish()
   prove is_sent_as(grammar, model, told, packet)
+  prove choices.options_of(told.answers) == wanted
   packet
 }
 

@@ -48,30 +48,87 @@ pub fn Parser.new() -> Parser { Parser {} }
 // Returns the earliest form that parses the whole line, and adds the choices that were made within
 // it, from left to right.
 pub fn Parser.parse(edit self, grammar: Grammar, line: [u8], edit choices: List<Size>) -> Size? {
+  // The lines that were parsed before make no difference.
+  claim match parse_alone(grammar, line) {
+    some(parsed) => result == parsed.form and choices == old choices + parsed.choices
+    none => result is none and choices == old choices
+  }
+
   claim never panics
   claim terminates
 
-  @dead_ends.clear()
+  @reset()
+  form = try @find_form(grammar, line)
+  @add_choices(grammar, line, edit choices)
+  form
+}
+
+pub spec data Parsed { form: Size, choices: List<Size> }
+
+// How a line parses when it's the only one.
+pub spec fn parse_alone(grammar: Grammar, line: [u8]) -> Parsed? {
+  (form, path) = search_afresh(grammar, line) else return none
+  Parsed { form, choices: path.flat_map(fork => fork.choices(grammar, line)) }
+}
+
+fn search_afresh(grammar: Grammar, line: [u8]) -> (Size, List<Fork>)? {
+  var parser = Parser.new()
+  form = try parser.find_form(grammar, line)
+  (form, parser.path)
+}
+
+fn Parser.reset(edit self) {
+  claim identical(self, Parser.new())
+
   @path.clear()
+  @quotas.clear()
+
+  // To the prover, a Map that's been cleared isn't identical to a new one.
+  @dead_ends = Map()
+  @quota_ids = Map()
+}
+
+fn Parser.find_form(edit self, grammar: Grammar, line: [u8]) -> Size? {
+  proved require @path.is_empty()
+  claim if result is some(form) {
+    form < grammar.forms.size and @is_in(grammar, line) and @has_chosen()
+  }
+
   for form, start in grammar.forms {
-    if @search(grammar, line, start) {
-      @add_choices(grammar, line, edit choices)
-      return form
-    }
+    if @search(grammar, line, start) { return form }
   }
 
   none
 }
 
+// The choices that the option being tried stands for.
+spec fn Fork.choices(self, grammar: Grammar, line: [u8]) -> List<Size> {
+  some(:number(number)) = grammar.nodes.get(@state.node) else return [Size(max(@tried - 1, 0))]
+  extra_width = Size.of(number.digits_by_width.size - @tried) else return []
+  digits = line.slice(@state.at, @state.at + number.min_width + extra_width) else return []
+  [extra_width] + digit_values(digits)
+}
+
+spec fn digit_values(digits: [u8]) -> List<Size> { digits.map(digit => Size(digit -% '0')) }
+
 fn Parser.add_choices(self, grammar: Grammar, line: [u8], edit choices: List<Size>) {
-  for Fork { state, tried } in @path {
-    if grammar.nodes[state.node] is :number(number) {
-      extra_width = number.digits_by_width.size - tried
-      choices.push(extra_width)
-      for digit in line[state.at..][..number.min_width + extra_width] { choices.push(digit - '0') }
-    } else {
-      choices.push(tried - 1)
-    }
+  claim choices == old choices + @path.flat_map(fork => fork.choices(grammar, line))
+
+  for fork in @path { fork.add_choices(grammar, line, edit choices) }
+}
+
+inline fn Fork.add_choices(self, grammar: Grammar, line: [u8], edit choices: List<Size>) {
+  claim choices == old choices + @choices(grammar, line)
+
+  :number(number) = grammar.nodes[@state.node] else return choices.push(@tried - 1)
+  extra_width = number.digits_by_width.size - @tried
+  choices.push(extra_width)
+  digits = line[@state.at..][..number.min_width + extra_width]
+  spec before = choices
+  for done, digit in digits {
+    invariant choices == before + digit_values(digits[..done])
+
+    choices.push(digit - '0')
   }
 }
 
