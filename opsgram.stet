@@ -6,7 +6,7 @@
 pub module
 
 import system
-import ./src/choices { TooLong }
+import ./src/choices { Script, TooLong }
 import ./src/counts { Counts }
 import ./src/grammar as grammars
 import ./src/model { Model }
@@ -78,6 +78,10 @@ pub fn Codec.encode(self, message: Str) -> List<u8> {
   // An irregular line never forces another into plain text.
   claim packets.is_sent_line_by_line(@grammar, @model, result, message)
 
+  // Only the check that the parser's choices rebuild the message could stop it.
+  claim never panics except [Script.answer, Script.finish, choices.retell]
+  claim terminates
+
   packets.write(@grammar, @model, message)
 }
 
@@ -114,6 +118,8 @@ pub data Line { text: Str, form: Size? }
 // Says how each line of a message would travel. This shows what a grammar doesn't cover yet.
 pub fn Codec.classify(self, message: Str) -> List<Line> {
   from message
+  claim never panics
+  claim terminates
 
   var lines = List<Line>(), parser = Parser.new(), unused = List<Size>(), rest = message
   while not rest.is_empty() {

@@ -78,7 +78,9 @@ pub inline fn Model.bounds(self, question: Question) -> [u32] {
 
 // Whether a plain line is so unlike those in the samples that their odds would make it longer.
 pub fn Model.prefers_verbatim(self, line: Str) -> Bool {
-  var cost = 0, recent = RecentBytes.new()
+  claim never panics
+
+  var cost: i128 = 0, recent = RecentBytes.new()
   for byte in line.bytes {
     bounds = @bounds(recent.next_question())
     cost += scaled_log2(bounds[256]) - scaled_log2(bounds[Int(byte) + 1] - bounds[byte])

@@ -36,6 +36,7 @@ pub inline fn Encoder.put(edit self, bounds: [u32], symbol: Size) {
   require symbol + 1 < bounds.size, bounds[symbol] < bounds[symbol + 1]
   proved require @interval().is_valid(), rises(bounds)
   claim @interval() == (old self).interval().narrowed(bounds, symbol)
+  claim never panics
 
   spec share = @interval().share(bounds, symbol)
   base = bounds[0]
@@ -45,6 +46,7 @@ pub inline fn Encoder.put(edit self, bounds: [u32], symbol: Size) {
   prove @interval() == share
   while @width < min_width {
     invariant @interval().zoomed() == share.zoomed()
+    decreases window - @width
 
     spec before = @interval()
     @shift()
