@@ -5,6 +5,9 @@
 
 pub module
 
+must only panic explicitly
+must terminate
+
 import system
 import ./src/choices { Script, TooLong }
 import ./src/counts { Counts }

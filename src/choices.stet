@@ -65,7 +65,7 @@ spec fn of_line(grammar: Grammar, line: Line, is_verbatim: Bool) -> List<Size> {
 spec fn spelled_out(bytes: [u8]) -> List<Size> { bytes.map(byte => Size(byte)) }
 
 // `is_verbatim` is asked about each line that doesn't parse.
-pub fn of_message(grammar: Grammar, message: Str, is_verbatim: fn(Str) -> Bool) -> List<Size> {
+internal fn of_message(grammar: Grammar, message: Str, is_verbatim: fn(Str) -> Bool) -> List<Size> {
   claim go_line_by_line(result, grammar, message)
 
   var choices = List<Size>(), parser = Parser.new(), rest = message
@@ -138,7 +138,7 @@ pub fn RecentBytes.next_question(self) -> Question {
 }
 
 // Where a replay gets its choices from.
-pub trait Answerer {
+internal trait Answerer {
   type Failure
 
   spec answers(self) -> [Answer]
@@ -181,7 +181,7 @@ pub spec fn has_outgrown(source: any Answerer, grammar: Grammar, max_size: Int) 
 pub data TooLong {}
 
 // Builds a message by asking for each of its choices in turn.
-pub fn replay(grammar: Grammar, max_size: Size, edit source: any Answerer) -> List<u8> {
+internal fn replay(grammar: Grammar, max_size: Size, edit source: any Answerer) -> List<u8> {
   proved require source.is_ready(grammar), source.answers().is_empty()
   claim if succeeds { result.size <= max_size }
   claim if succeeds {
@@ -427,7 +427,7 @@ pub type Script {
 
 pub spec fn options_of(answers: [Answer]) -> List<Size> { answers.map(answer => answer.option) }
 
-pub fn Script.of(grammar: Grammar, message: Str, is_verbatim: fn(Str) -> Bool) -> Script {
+internal fn Script.of(grammar: Grammar, message: Str, is_verbatim: fn(Str) -> Bool) -> Script {
   claim result.answers().is_empty()
   claim go_line_by_line(result.choices, grammar, message)
 
@@ -453,7 +453,7 @@ pub fn Script.finish(self) {
 }
 
 // Asks `source`, which follows the message's script, each of the message's questions.
-pub fn retell(grammar: Grammar, message: Str, edit source: any Answerer) {
+internal fn retell(grammar: Grammar, message: Str, edit source: any Answerer) {
   proved require source.is_ready(grammar), source.answers().is_empty()
   claim if succeeds {
     source.is_ready(grammar) and source.transcript(grammar).tells(message)

@@ -71,6 +71,7 @@ type Counter { script: Script, seen: List<Map<(Size, Size), Int>> }
 
 Counter is Answerer {
   spec fn answers(self) -> [Answer] { @script.answers() }
+  spec fn is_ready(self, grammar: Grammar) -> Bool { @seen.size == grammar.sites.size }
 
   fn answer(edit self, grammar: Grammar, question: Question) -> Size {
     option = @script.answer(grammar, question)
@@ -81,7 +82,11 @@ Counter is Answerer {
 
 fn sorted_tallies(seen: Map<(Size, Size), Int>) -> List<Tally> {
   var tallies = List<Tally>()
-  for (context, option), count in seen { tallies.push(Tally { context, option, count }) }
+  for (context, option), count in seen {
+    if count <= 0 { panic("a choice is only listed once it's been seen") }
+    tallies.push(Tally { context, option, count })
+  }
+
   tallies.sort_by(tally => (tally.context, tally.option))
   tallies
 }

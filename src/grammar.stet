@@ -112,7 +112,7 @@ GrammarError is Shown {
 pub fn Grammar.new(forms: [Pattern]) -> Grammar fails GrammarError {
   var grammar = Grammar {
     digest: digest.of_forms(forms),
-    sites: message_sites(first_form + forms.size),
+    sites: message_sites(as_options(first_form + forms.size)),
   }
 
   end = grammar.add_node(:end_of_line, proof_only(Nesting { depth: 0, must_write: false }))
@@ -129,7 +129,7 @@ pub fn Grammar.new(forms: [Pattern]) -> Grammar fails GrammarError {
 
 // A kind's context is the kind before it, an ending's is its line's kind and the ending before it,
 // and a plain byte's is the two bytes before it.
-fn message_sites(kinds: Size) -> List<Site> {
+fn message_sites(kinds: Options) -> List<Site> {
   [
     Site { options: kinds, contexts: kinds },
     Site { options: Ending.all.size, contexts: kinds * Ending.all.size },
@@ -172,7 +172,7 @@ fn Grammar.compile(edit self, pattern: Pattern, next: Size) -> Size fails Mistak
         targets.push(@compile(alternative, next))
       }
 
-      site = @add_site(alternatives.size)
+      site = @add_site(as_options(alternatives.size))
       @add_node(
         :branch(Branch { site, targets }),
         proof_only(@nesting[next].before(matches_empty(pattern))),
@@ -279,7 +279,7 @@ fn Grammar.compile_names(edit self, list: [Text], next: Size) -> Size fails Mist
     lengths.push_unique(name.size)
   }
 
-  site = @add_site(list.size)
+  site = @add_site(as_options(list.size))
   @add_node(
     :names(Names { site, list, positions, lengths, next }),
     proof_only(@nesting[next].before(may_be_empty)),
@@ -311,6 +311,10 @@ fn Grammar.add_site(edit self, options: Options, contexts: Size = 1) -> Size {
 
   @sites.push(Site { options, contexts })
   @sites.size - 1
+}
+
+fn as_options(count: Int) -> Options {
+  Options.of(count) else panic("a choice has more options than the range coder can tell apart")
 }
 
 fn can_be_empty(pattern: Pattern) -> Bool {

@@ -72,6 +72,9 @@ pub spec fn parse_alone(grammar: Grammar, line: [u8]) -> Parsed? {
 }
 
 fn search_afresh(grammar: Grammar, line: [u8]) -> (Size, List<Fork>)? {
+  claim never panics
+  claim terminates
+
   var parser = Parser.new()
   form = try parser.find_form(grammar, line)
   (form, parser.path)
