@@ -143,3 +143,17 @@ test "only the irregular lines of a message are plain" {
     Line { text: "FUEL 01 KG", form: 0 },
   ]
 }
+
+test "a packet that isn't UTF-8 text is damaged" {
+  // With no forms or samples, a plain line is two bits, and then its bytes as they are.
+  codec = Codec.train(Grammar.new([]), [])
+  expect codec.decode([0b10_011111, 0b11_000010, 0b10_000000]) == "\u{7f}"
+  expect codec.decode([0b10_100000, 0b00_000010, 0b10_000000]) fails :damaged
+}
+
+test "a refusal says what's wrong" {
+  expect "{DecodeError.damaged}" == "the packet is damaged, or was made by another codec"
+  expect "{LoadError.damaged}" == "the saved model is damaged"
+  expect "{LoadError.other_grammar}" == "the model was trained with another grammar"
+  expect "{LoadError.not_a_model}".starts_with("this isn't a saved model")
+}

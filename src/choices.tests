@@ -2,6 +2,7 @@ import random
 import ../pattern { digits, names, number, repeat, sequence, text }
 import ./plain_parser { random_forms, random_line, random_message }
 import ./recorder { real_choices }
+import ./table_parser { near_match, nested_repeats }
 
 fn delay_grammar() -> Grammar {
   Grammar.new([text("MVT"), sequence([text("DL "), names(["WX", "ATC"]), number(0, 999)])])
@@ -63,4 +64,14 @@ test "a line's choices don't depend on the lines around it" (seed: Int) {
   }
 
   expect of_message(grammar, message, is_foreign) == expected + [no_line]
+}
+
+test "the parser's choices rebuild long lines of nested repeats" (seed: Int) {
+  var rng = random.new(seed)
+  form = nested_repeats(edit rng, 3)
+  grammar = Grammar.new([form])
+  line = near_match(edit rng, form)
+  var script = Script.of(grammar, line, is_foreign)
+  expect replay(grammar, line.size, edit script) == line.bytes
+  expect script.answered == script.choices.size
 }
