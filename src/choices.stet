@@ -92,7 +92,6 @@ internal fn of_message(grammar: Grammar, message: Str, is_verbatim: fn(Str) -> B
     rest = after
   }
 
-  prove go_line_by_line([no_line], grammar, rest)
   choices.push(no_line)
   choices
 }
@@ -137,7 +136,7 @@ pub fn RecentBytes.next_question(self) -> Question {
   Question { site: plain_byte_site, context: @both, last: 255 }
 }
 
-// Where a replay gets its choices from.
+// Where a replay gets its choices from. Only the claims read the `grammar` that it's given.
 internal trait Answerer {
   type Failure
 

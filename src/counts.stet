@@ -36,9 +36,6 @@ pub fn are_possible(tallies: [Tally], site: Site) -> Bool {
 
   var total = 0
   for i, tally in tallies {
-    invariant fit_site(tallies[..i], site) and total == tallies[..i].sum(each => each.count)
-    invariant 0 <= total <= max_total
-
     if tally.context >= site.contexts or tally.option >= site.options { return false }
     if i > 0 and not tallies[i - 1].is_before(tally) { return false }
     if tally.count > max_total - total { return false }

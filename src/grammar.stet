@@ -117,9 +117,6 @@ pub fn Grammar.new(forms: [Pattern]) -> Grammar fails GrammarError {
 
   end = grammar.add_node(:end_of_line, proof_only(Nesting { depth: 0, must_write: false }))
   for form, pattern in forms {
-    invariant grammar.forms.size == form and grammar.sites[0].options == first_form + forms.size
-    invariant end < grammar.nodes.size and grammar.nesting[end].depth == 0
-
     start = grammar.compile(pattern, end) catch mistake { fail GrammarError { form, mistake } }
     grammar.forms.push(start)
   }
@@ -154,7 +151,6 @@ fn Grammar.compile(edit self, pattern: Pattern, next: Size) -> Size fails Mistak
     :sequence(parts) => {
       var start = next
       for at, part in reverse parts {
-        invariant @extends(old self)
         invariant @spans(start, next, every i in at..parts.size { matches_empty(parts[i]) })
 
         start = @compile(part, start)
@@ -165,12 +161,7 @@ fn Grammar.compile(edit self, pattern: Pattern, next: Size) -> Size fails Mistak
     :one_of(alternatives) => {
       if alternatives.is_empty() { fail :nothing_to_choose }
       var targets = List<Size>()
-      for at, alternative in alternatives {
-        invariant @extends(old self) and targets.size == at
-        invariant every i in 0..at { @spans(targets[i], next, matches_empty(alternatives[i])) }
-
-        targets.push(@compile(alternative, next))
-      }
+      for alternative in alternatives { targets.push(@compile(alternative, next)) }
 
       site = @add_site(as_options(alternatives.size))
       @add_node(
@@ -242,15 +233,9 @@ fn Grammar.add_digits(edit self, range: NumberRange, width: Size) -> List<Digit>
 
   var digits = List<Digit>(), low = range.low, high = range.high
   for done in 0..width {
-    invariant @extends(old self) and digits.size == done and has_digit_sites(@sites, digits)
     invariant 0 <= low <= high and low < pow10(width - done)
-    invariant every digit in digits { 0 <= digit.low <= digit.high }
     invariant if done > 0 {
       low == digits[done - 1].low / 10 and high == digits[done - 1].high / 10
-    }
-
-    invariant every i in 1..done {
-      digits[i].low == digits[i - 1].low / 10 and digits[i].high == digits[i - 1].high / 10
     }
 
     digits.push(Digit { site: @add_site(10, digit_contexts), low, high })
@@ -272,8 +257,6 @@ fn Grammar.compile_names(edit self, list: [Text], next: Size) -> Size fails Mist
   if list.is_empty() { fail :nothing_to_choose }
   var positions = Map<List<u8>, Size>(), lengths = List<Size>()
   for position, name in list {
-    invariant are_positions(positions, list)
-
     if name.has('\n') { fail :line_break }
     _ = positions.get_or_insert(name.bytes, position)
     lengths.push_unique(name.size)
@@ -292,10 +275,6 @@ fn Grammar.add_node(edit self, take node: Node, nesting: ProofOnly<Nesting>) -> 
   claim @extends(old self) and result == old @nodes.size
   claim identical(@nodes, old @nodes + [node]) and @nesting == old @nesting + [nesting]
 
-  prove every at, other in @nodes { is_sound(other, at, @nesting + [nesting], @sites) } by {
-    stays_sound(other, at, @nesting, @sites, @nesting + [nesting], @sites)
-  }
-
   @nesting = proof_only(@nesting + [nesting])
   @nodes.push(node)
   @nodes.size - 1
@@ -303,11 +282,6 @@ fn Grammar.add_node(edit self, take node: Node, nesting: ProofOnly<Nesting>) -> 
 
 fn Grammar.add_site(edit self, options: Options, contexts: Size = 1) -> Size {
   claim @extends(old self) and has_site(@sites, result, options, contexts)
-
-  spec more_sites = @sites + [Site { options, contexts }]
-  prove every at, node in @nodes { is_sound(node, at, @nesting, more_sites) } by {
-    stays_sound(node, at, @nesting, @sites, @nesting, more_sites)
-  }
 
   @sites.push(Site { options, contexts })
   @sites.size - 1

@@ -104,11 +104,6 @@ pub proof fn shares_are_apart(interval: Interval, bounds: [u32], a: Int, b: Int,
 
   zooming_adds_nothing(interval.share(bounds, a), packet)
   zooming_adds_nothing(interval.share(bounds, b), packet)
-  mul_monotonic(
-    bounds[a + 1],
-    bounds[b],
-    interval.width / (Int(bounds[bounds.size - 1]) - bounds[0]),
-  )
 }
 
 // Whatever follows a packet, it stays in its last interval.
@@ -116,8 +111,6 @@ pub proof fn endings_stay_inside(interval: Interval, packet: [u8], longer: [u8])
   require interval.ends_as(packet), packet.is_prefix_of(longer)
   claim interval.has(longer)
 
-  count = interval.shifted + window_bytes
-  digits_of_longer(packet, longer, count)
   prove pow256(5) == 1 << 40 and pow256(6) == 1 << 48 and pow256(7) == 1 << 56
 }
 
@@ -140,14 +133,6 @@ proof fn zooming_adds_nothing(interval: Interval, packet: [u8]) {
   claim if interval.zoomed().has(packet) { interval.has(packet) }
 
   if 0 < interval.width < min_width { zooming_adds_nothing(interval.with_next_digit(), packet) }
-}
-
-proof fn digits_of_longer(packet: [u8], longer: [u8], count: Int) {
-  require packet.is_prefix_of(longer)
-  decreases count
-  claim 0 <= digits(longer, count) - digits(packet, count) < pow256(count - packet.size)
-
-  if count > 0 { digits_of_longer(packet, longer, count - 1) }
 }
 
 proof fn digits_are_big_endian(packet: [u8], count: Int) {

@@ -106,8 +106,6 @@ fn SiteTables.new(site: Site, tallies: [Tally]) -> SiteTables {
 
   prior_weight = best_prior_weight(tallies, overall)
   for row in rows(tallies) {
-    invariant tables.cover(site.options)
-
     // A context that was seen once says too little to be worth a table.
     if total_count(row) == 1 { continue }
     tables.table_at.grow_to(row[0].context, 0)
@@ -139,14 +137,10 @@ fn SiteTables.add(edit self, odds: [Int]) {
   var bound = 0
   @bounds.push(0)
   for done, chance in odds {
-    invariant (old @bounds).is_prefix_of(@bounds) and @bounds.size == start + done + 1
     invariant bound == odds[..done].sum() + done * floor and bound == @bounds[start + done]
-    invariant every j in start..@bounds.size {
-      every i in start..j { @bounds[i] < @bounds[j] }
-    }
 
+    // The floors add up to this at most, which is why `Options` has its limit.
     prove (done + 1) * floor <= odds.size * floor <= reserve + odds.size
-    prove odds[..done + 1].sum() <= certain
     bound += chance + floor
     @bounds.push(u32(bound))
   }
@@ -162,12 +156,10 @@ fn without_contexts(tallies: [Tally], options: Options) -> List<Tally> {
     invariant counts.size == options and every count in counts { count >= 0 }
     invariant counts.sum() == total_of(tallies[..done])
 
-    prove counts[tally.option] <= counts.sum() and total_of(tallies[..done + 1]) <= max_total
     counts[tally.option] += tally.count
   }
 
   for option, count in counts {
-    invariant every total in totals { total.option < options }
     invariant total_of(totals) == counts[..option].sum()
 
     if count > 0 { totals.push(Tally { context: 0, option, count }) }
@@ -251,20 +243,13 @@ fn best_prior_weight(tallies: [Tally], prior: [Int]) -> Weight {
 
   var costs = [i128(0); 17]
   for rows_done, row in rows(tallies) {
-    invariant every cost in costs { 0 <= -cost <= rows_done * max_total * max_log }
-
     total = total_count(row)
     for done, Tally { option, count, .. } in row {
       spec counted = rows_done * max_total + total_of(row[..done])
 
       invariant every cost in costs { 0 <= -cost <= counted * max_log }
 
-      prove total_of(row[..done]) + count == total_of(row[..done + 1]) <= max_total
       for power in 0..costs.size {
-        invariant every i, cost in costs {
-          0 <= -cost <= (counted + if i < power { count } else { 0 }) * max_log
-        }
-
         chance = estimate(count - 1, total - 1, prior[option], 1 << power)
         costs[power] -= i128(count) * scaled_log2(u32(chance + 1))
       }

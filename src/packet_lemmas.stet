@@ -39,7 +39,6 @@ proof fn answers_are_apart(model: Model, told: Transcript, a: Answer, b: Answer,
 
   claim a == b
 
-  every_answer_has_a_share(model, told.grammar, a.question)
   if a.option != b.option {
     lower = min(a.option, b.option) - a.question.first
     higher = max(a.option, b.option) - a.question.first
@@ -60,8 +59,6 @@ proof fn starts_have_the_packet(model: Model, start: Transcript, whole: Transcri
     }
 
     starts_have_the_packet(model, start, whole.earlier(), packet)
-  } else {
-    prove identical(start, whole)
   }
 }
 
@@ -86,7 +83,6 @@ proof fn readers_stay_on_course(model: Model, told: Transcript, packet: [u8], me
         and (identical(told, whole) or not told.is_complete())
     }
   } by {
-    range_coder.endings_stay_inside(interval_of(model, whole), packet, packet)
     rivals_agree(model, told, whole, packet)
     choices.starts_lead_on(told, whole)
     if told.answers.size < whole.answers.size {
@@ -126,7 +122,6 @@ pub proof fn no_packet_starts_another(grammar: Grammar, model: Model, packet: [u
     }
   } by {
     range_coder.endings_stay_inside(interval_of(model, short), packet, longer)
-    range_coder.endings_stay_inside(interval_of(model, long), longer, longer)
     rivals_agree(model, short, long, longer)
     choices.starts_lead_on(short, long)
   }

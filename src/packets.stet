@@ -58,16 +58,11 @@ pub fn write(grammar: Grammar, model: Model, message: Str) -> List<u8> {
   claim carries(grammar, model, result, message)
   claim is_sent_line_by_line(grammar, model, result, message)
 
-  script = Script.of(grammar, message, x => Model.prefers_verbatim(model, x))
-  spec wanted = script.choices
+  script = Script.of(grammar, message, line => model.prefers_verbatim(line))
   var writer = Writer { model, script, encoder: Encoder.new() }
   choices.retell(grammar, message, edit writer)
   writer.script.finish()
-  spec told = writer.transcript(grammar)
-  packet = writer.encoder.finish()
-  prove is_sent_as(grammar, model, told, packet)
-  prove choices.options_of(told.answers) == wanted
-  packet
+  writer.encoder.finish()
 }
 
 pub fn read(grammar: Grammar, model: Model, packet: [u8], max_size: Size) -> List<u8> {
@@ -94,7 +89,6 @@ pub fn read(grammar: Grammar, model: Model, packet: [u8], max_size: Size) -> Lis
 
   proof reader.is_on_course(grammar)
   reader.decoder.finish()
-  prove is_sent_as(grammar, model, reader.transcript(grammar), packet)
   message
 }
 

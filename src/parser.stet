@@ -127,12 +127,7 @@ inline fn Fork.add_choices(self, grammar: Grammar, line: [u8], edit choices: Lis
   extra_width = number.digits_by_width.size - @tried
   choices.push(extra_width)
   digits = line[@state.at..][..number.min_width + extra_width]
-  spec before = choices
-  for done, digit in digits {
-    invariant choices == before + digit_values(digits[..done])
-
-    choices.push(digit - '0')
-  }
+  for digit in digits { choices.push(digit - '0') }
 }
 
 fn Parser.search(edit self, grammar: Grammar, line: [u8], start: Size) -> Bool {
@@ -233,7 +228,6 @@ fn next_name(names: Names, line: [u8], state: State, tried: Size) -> Move? {
 
   var earliest = names.list.size
   for length in names.lengths {
-    invariant earliest <= names.list.size
     invariant if names.list.get(earliest) is some(name) {
       tried <= earliest and state.at + name.size <= line.size
     }

@@ -90,21 +90,7 @@ proof fn steps_use_up_work(fork: Fork, tried: Size, to: State, grammar: Grammar,
     < fork.work(grammar, line)
 
   base = grammar.nodes.size + 2
-  ranks_are_in_order(to.rank(grammar, line), fork.state.rank(grammar, line), base)
   powers_grow(to.rank(grammar, line).number(base), fork.state.rank(grammar, line).number(base))
-  prove (max_tries + 2) * to.work(grammar, line) <= fork.state.work(grammar, line)
-  mul_monotonic(max_tries - tried + 1, max_tries - fork.tried, fork.state.work(grammar, line))
-}
-
-proof fn ranks_are_in_order(low: Rank, high: Rank, base: Int) {
-  require low.is_below(high), 0 <= low.bytes, 0 <= low.levels < base, 0 <= low.node < base
-  require 0 <= high.levels, 0 <= high.node
-  claim 0 <= low.number(base) < high.number(base)
-
-  if low.bytes < high.bytes { mul_monotonic(low.bytes + 1, high.bytes, base) }
-  a = low.bytes * base + low.levels
-  b = high.bytes * base + high.levels
-  if a < b { mul_monotonic(a + 1, b, base) }
 }
 
 proof fn powers_grow(low: Int, high: Int) {

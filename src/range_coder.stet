@@ -43,15 +43,12 @@ pub inline fn Encoder.put(edit self, bounds: [u32], symbol: Size) {
   unit = @width / (bounds[bounds.size - 1] - base)
   @raise(unit * (bounds[symbol] - base))
   @width = unit * (bounds[symbol + 1] - bounds[symbol])
-  prove @interval() == share
   while @width < min_width {
     invariant @interval().zoomed() == share.zoomed()
     decreases window - @width
 
-    spec before = @interval()
     @shift()
     @width <<= 8
-    prove @interval() == before.with_next_digit()
   }
 }
 
@@ -60,7 +57,6 @@ pub fn Encoder.finish(take self) -> List<u8> {
   claim @interval().ends_as(result)
 
   spec last = @interval()
-  prove last.low % window == @low
   tail = shortest_tail(@low, @width)
   @raise(tail.offset)
   for done in 0..tail.size {
@@ -92,8 +88,9 @@ inline fn carry(edit packet: List<u8>) {
   claim packet.size == old packet.size and big_endian(packet) == big_endian(old packet) + 1
 
   for at in reverse 0..packet.size {
-    invariant packet.size == old packet.size and packet[..at] == (old packet)[..at]
-    invariant every i in at..packet.size { packet[i] == 0 and (old packet)[i] == 255 }
+    // The carry has run through these bytes.
+    invariant packet.size == old packet.size
+      and every i in at..packet.size { packet[i] == 0 and (old packet)[i] == 255 }
     invariant big_endian((old packet)[..at]) + 1 < pow256(at)
 
     packet[at] = packet[at] +% 1
@@ -162,11 +159,7 @@ pub fn Decoder.new(packet: [u8]) -> Decoder {
   claim result.packet == packet and result.interval() == Interval {}
 
   var offset = 0
-  for at in 0..window_bytes {
-    invariant offset == digits(packet, at) and 0 <= offset < 1 << (8 * at)
-
-    offset = offset * 256 + digit_at(packet, at)
-  }
+  for at in 0..window_bytes { offset = offset * 256 + digit_at(packet, at) }
 
   Decoder { packet, offset }
 }
@@ -232,7 +225,6 @@ pub fn Decoder.finish(self) {
   claim succeeds == @interval().ends_as(@packet)
   claim never panics
 
-  prove @interval().low % window == @low
   tail = shortest_tail(@low, @width)
   if @packet.size != @shifted + tail.size or @offset != tail.offset { fail Damaged {} }
 }

@@ -60,12 +60,7 @@ fn contents(grammar: Grammar, counts: Counts) -> List<u8> {
 
   var out = copy magic.bytes
   out.put_le32(grammar.digest)
-  spec header = out
-  for i, tallies in counts.by_site {
-    invariant out == header + counts.by_site[..i].flat_map(site_bytes)
-
-    put_tallies(edit out, tallies)
-  }
+  for tallies in counts.by_site { put_tallies(edit out, tallies) }
 
   out
 }

@@ -126,16 +126,3 @@ spec fn matches_empty(pattern: Pattern) -> Bool {
     :names(list) => any name in list { name.size == 0 }
   }
 }
-
-proof fn stays_sound(
-  node: Node,
-  at: Int,
-  nesting: [Nesting],
-  sites: [Site],
-  more_nesting: [Nesting],
-  more_sites: [Site],
-) {
-  require is_sound(node, at, nesting, sites)
-  require nesting.is_prefix_of(more_nesting), sites.is_prefix_of(more_sites)
-  claim is_sound(node, at, more_nesting, more_sites)
-}
