@@ -31,6 +31,7 @@ pub fn first_line(text: Str) -> (Line, Str) {
   claim result.0.text.bytes + result.0.ending.spelling.bytes + result.1.bytes == text.bytes
   claim not result.0.text.has('\n')
   claim if result.0.ending is :missing { result.1.is_empty() }
+  claim if result.0.ending is :lf { not result.0.text.ends_with("\r") }
   claim never panics
 
   (line, after) = text.cut('\n')
