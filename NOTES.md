@@ -25,6 +25,8 @@
 - Numbers have no sign, and a range below zero is refused. Write the sign as `optional(text("-"))`.
 - A grammar is also refused if it has an empty range or list of options, a width too narrow for its
   range, a line feed in its wording, or a repeat whose limits cross or whose part can be empty.
+- One choice can have at most 3 billion options, since their shares have to fit in 32 bits.
+  `Grammar.new` panics beyond that.
 - A grammar with no forms and a codec with no samples both work. So does any choice that the samples
   never made.
 - A message is UTF-8 text, and a packet that decodes to anything else is damaged.
