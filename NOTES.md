@@ -1,6 +1,10 @@
 # Notes
 
 ## Open questions
+- **May the parser give up on a line that's too much work?** It never does, so that rule 2 always
+  holds. But with ambiguous repeats nested four deep, a short line that breaks a limit can use up
+  the memory (README.md, Size and speed), which is an exception to rule 6. The alternatives are to
+  send such a line as plain text after a set amount of work, or to refuse such grammars.
 - **Does a grammar describe a line or a whole message?** A line. The spec has lines parse or fail
   one by one, so a grammar is a list of the forms that a line can take. The order in which forms
   follow each other is learned from the samples, and never enforced.

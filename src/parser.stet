@@ -1,15 +1,29 @@
 // Finds the choices that make a line, by a depth-first search that tries options in order.
 //
 // The search keeps its own stack, so a long line can't overflow the real one. It remembers its dead
-// ends and never enters one twice, so an ambiguous grammar doesn't take exponential time.
+// ends, and never enters one twice. But the limits of repeats multiply the states that it can be
+// in, so each form is first searched without them, which takes linear time. Only a line whose
+// earliest reading then breaks a limit can take longer.
 
 part parser_proof
 
+import ../pattern { Times }
 import ./grammar { Grammar, Names, Number, Repeat, are_positions }
 
 // A repeat's two options, in the order that they're tried.
 pub const another_round = 0
 pub const stop_repeating = 1
+
+// How a search treats the limits of repeats.
+type Rigor = loose | strict
+
+// Even a loose repeat keeps its first round, or else the repeat around it could have empty ones.
+fn Rigor.applied_to(self, times: Times) -> Times {
+  match self {
+    :loose => Times { min: min(times.min, 1), max: none }
+    :strict => times
+  }
+}
 
 // All that decides whether the rest of a line parses. `quota` is that of the innermost repeat.
 data State { node: Size, at: Size, quota: Quota }
@@ -33,10 +47,12 @@ data Fork { state: State, tried: Size = 0 }
 data Move { option: Size, to: State }
 
 // A parser only holds working memory, which it reuses from line to line. `dead_ends` has the most
-// rounds that were allowed when a state failed, since with fewer it would fail too.
+// rounds that were allowed when a state failed, since with fewer it would fail too. `hopeless` has
+// the nodes and positions that fail with any quota.
 pub type Parser {
   path: List<Fork> = [],
   dead_ends: Map<State, Int> = Map(),
+  hopeless: Set<(Size, Size)> = Set(),
   quotas: List<Quota> = [],
   quota_ids: Map<Quota, QuotaId> = Map(),
 }
@@ -88,6 +104,7 @@ fn Parser.reset(edit self) {
 
   // To the prover, a Map that's been cleared isn't identical to a new one.
   @dead_ends = Map()
+  @hopeless = Set()
   @quota_ids = Map()
 }
 
@@ -98,10 +115,20 @@ fn Parser.find_form(edit self, grammar: Grammar, line: [u8]) -> Size? {
   }
 
   for form, start in grammar.forms {
-    if @search(grammar, line, start) { return form }
+    if not @search(grammar, line, start, :loose) { continue }
+
+    // Strict readings are among the loose ones, so if the earliest of those is strict, it stands.
+    if not @path.any(fork => fork.has_limits(grammar)) { return form }
+    @path.clear()
+    if @search(grammar, line, start, :strict) { return form }
   }
 
   none
+}
+
+fn Fork.has_limits(self, grammar: Grammar) -> Bool {
+  :repeat(repeat) = grammar.nodes[@state.node] else return false
+  Rigor.loose.applied_to(repeat.times) != repeat.times
 }
 
 // The choices that the option being tried stands for.
@@ -130,7 +157,7 @@ inline fn Fork.add_choices(self, grammar: Grammar, line: [u8], edit choices: Lis
   for digit in digits { choices.push(digit - '0') }
 }
 
-fn Parser.search(edit self, grammar: Grammar, line: [u8], start: Size) -> Bool {
+fn Parser.search(edit self, grammar: Grammar, line: [u8], start: Size, rigor: Rigor) -> Bool {
   proved require start < grammar.nodes.size, @path.is_empty()
   claim if result { @is_in(grammar, line) and @has_chosen() } else { @path.is_empty() }
   claim never panics
@@ -150,12 +177,8 @@ fn Parser.search(edit self, grammar: Grammar, line: [u8], start: Size) -> Bool {
       }
       :start_repeat(repeat) => {
         outer = @id_of(state.quota)
-        state.quota = Quota {
-          needed: repeat.times.min,
-          allowed: repeat.times.max else unlimited,
-          outer,
-        }
-
+        times = rigor.applied_to(repeat.times)
+        state.quota = Quota { needed: times.min, allowed: times.max else unlimited, outer }
         state.node = repeat.next
         proof steps_use_up_work(here, 1, state, grammar, line)
         continue
@@ -165,12 +188,12 @@ fn Parser.search(edit self, grammar: Grammar, line: [u8], start: Size) -> Bool {
       }
     }
 
-    state = @take_next_option(grammar, line) else return false
+    state = @take_next_option(grammar, line, rigor) else return false
   }
 }
 
 // Takes the next option of the latest fork that has one left, and drops the forks after it.
-fn Parser.take_next_option(edit self, grammar: Grammar, line: [u8]) -> State? {
+fn Parser.take_next_option(edit self, grammar: Grammar, line: [u8], rigor: Rigor) -> State? {
   proved require @is_in(grammar, line), every i in 0..@path.size - 1 { @path[i].tried > 0 }
   claim @is_in(grammar, line) and @has_chosen()
   claim if result is some(next) {
@@ -207,11 +230,20 @@ fn Parser.take_next_option(edit self, grammar: Grammar, line: [u8]) -> State? {
     }
 
     // If no option fitted at all, finding that again is quicker than remembering it.
-    if tried > 0 { @dead_ends[state.without_allowance()] = state.quota.allowed }
+    if tried > 0 { @add_dead_end(state, rigor) }
+  }
+}
+
+fn Parser.add_dead_end(edit self, state: State, rigor: Rigor) {
+  if rigor is :loose and state.quota.needed == 0 {
+    @hopeless.add((state.node, state.at))
+  } else {
+    @dead_ends[state.without_allowance()] = state.quota.allowed
   }
 }
 
 fn Parser.is_dead_end(self, state: State) -> Bool {
+  if not @hopeless.is_empty() and @hopeless.has((state.node, state.at)) { return true }
   if @dead_ends.is_empty() { return false }
   @dead_ends.get(state.without_allowance()) is some(allowed) and state.quota.allowed <= allowed
 }

@@ -13,13 +13,13 @@ fn form_within_limits(form: Pattern, line: Str) -> Size? {
   tasks.isolated(limits: limits, () => codec.classify(line)[0].form)
 }
 
-test "a short line with a typo doesn't use up the memory" {
+test "a short line with a stray byte doesn't use up the memory" {
   var nest = text("A")
   for _ in 0..6 { nest = repeat(one_of([text("A"), nest]), 1, 30) }
   expect form_within_limits(nest, "A".repeat(60) + "!") is none
 }
 
-test "a long line with a typo doesn't take quadratic time" {
+test "a long line with a stray byte doesn't take quadratic time" {
   words = repeat(names(["A", "AA"]), 0, 25_000)
   expect form_within_limits(words, "A".repeat(50_000) + "!") is none
 }
@@ -42,7 +42,7 @@ fn ambiguous_nest(edit rng: Rng, depth: Int) -> Pattern {
   repeat(part, fewest, if rng.chance(0.2) { none } else { fewest + rng.below(100) })
 }
 
-test "a pattern that a typo rules out is passed over quickly, whatever its limits" (seed: Int) {
+test "a stray byte rules out a pattern quickly, whatever its limits" (seed: Int) {
   var rng = random.new(seed)
   depth = rng.between(1, 8)
   nest = ambiguous_nest(edit rng, depth)
