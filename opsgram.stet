@@ -14,7 +14,7 @@ import ./src/counts { Counts }
 import ./src/grammar as grammars
 import ./src/model { Model }
 import ./src/packets
-import ./src/parser { Parser }
+import ./src/parser { Parser, parse_alone }
 import ./src/range_coder { Damaged }
 import ./src/saved
 
@@ -121,11 +121,14 @@ pub data Line { text: Str, form: Size? }
 // Says how each line of a message would travel. This shows what a grammar doesn't cover yet.
 pub fn Codec.classify(self, message: Str) -> List<Line> {
   from message
+  claim result == lines_of(@grammar, message)
   claim never panics
   claim terminates
 
   var lines = List<Line>(), parser = Parser.new(), unused = List<Size>(), rest = message
   while not rest.is_empty() {
+    invariant lines + lines_of(@grammar, rest) == lines_of(@grammar, message)
+
     (line, after) = choices.first_line(rest)
     rest = after
     lines.push(Line { text: line.text, form: parser.parse(@grammar, line.text, edit unused) })
@@ -133,6 +136,15 @@ pub fn Codec.classify(self, message: Str) -> List<Line> {
   }
 
   lines
+}
+
+// The lines and forms that `encode` is proved to send.
+spec fn lines_of(grammar: Grammar, text: Str) -> List<Line> {
+  decreases text.size
+
+  if text.is_empty() { return [] }
+  (line, rest) = choices.first_line(text)
+  [Line { text: line.text, form: parse_alone(grammar, line.text)?.form }] + lines_of(grammar, rest)
 }
 
 // No packet is the start of a longer one.
