@@ -1,3 +1,4 @@
+import random
 import ../pattern { Pattern, digits, names, number, one_of, repeat, sequence, text }
 import ./model { Model }
 
@@ -50,6 +51,34 @@ test "a model is refused by every other grammar" {
       if i != j { expect read(other, saved) fails :other_grammar }
     }
   }
+}
+
+// The other end would decode every packet, but write the wrong word.
+test "a model is refused if one byte changes anywhere in a large grammar" (seed: Int) {
+  var rng = random.new(seed)
+  words = List.filled_by(100, i => "{i}".pad_end(40, '.'))
+  var changed = copy words
+  at = rng.below(40)
+  changed[rng.below(words.size)].replace_range(at, at + 1, "X")
+
+  depth = rng.below(20)
+  others = grammars_of(changed, depth)
+  for i, trained in grammars_of(words, depth) {
+    counts = Counts.of(trained, [])
+    expect read(others[i], write(trained, counts)) fails :other_grammar
+    expect checksum(others[i], counts) != checksum(trained, counts)
+  }
+}
+
+// One grammar has the words as its forms, and the others have them in each kind of list.
+fn grammars_of(words: [Text], depth: Int) -> List<Grammar> {
+  texts = words.map(word => text(word))
+  var lists = [sequence(texts), one_of(texts), names(words)]
+  for edit list in lists {
+    for _ in 0..depth { list = repeat(list, 1) }
+  }
+
+  [Grammar.new(texts)] + lists.map(list => Grammar.new([list]))
 }
 
 // A saved model with a good checksum, whose first site has these contexts, options and counts.
