@@ -11,7 +11,13 @@
 - **When does an alternative "parse"?** When the whole line parses with it. If two choices in one
   line compete, the one further left is settled first.
 - **Who notices a flipped bit?** The link. A checksum would be a large part of a packet of a few
-  bytes, so packets have none, and an altered one may decode as another message.
+  bytes, so packets have none, and an altered one may decode as another message. On the demo's
+  traffic, about one flipped bit in 25 goes unnoticed.
+- **Should `decode` have a limit by default?** It has none, since every message has to come back.
+  A packet of 1.3 KB can hold 21 MB of text, so a caller who doesn't trust it must give a limit.
+- **Is CR CR LF a line ending, as on some teletype links?** No. Its first CR is part of the line,
+  which is then irregular unless its form ends in `optional(text("\r"))`. A new ending would change
+  the packets' format.
 
 ## Rules that must always hold
 1. Every message comes back character for character, with its leading zeros, typing mistakes and
