@@ -110,8 +110,6 @@ pub proof fn shares_are_apart(interval: Interval, bounds: [u32], a: Int, b: Int,
 pub proof fn endings_stay_inside(interval: Interval, packet: [u8], longer: [u8]) {
   require interval.ends_as(packet), packet.is_prefix_of(longer)
   claim interval.has(longer)
-
-  prove pow256(5) == 1 << 40 and pow256(6) == 1 << 48 and pow256(7) == 1 << 56
 }
 
 // Dividing by the unit finds the share that has a packet.
