@@ -1,5 +1,5 @@
 import random { Rng }
-import ./pattern { Pattern, digits, names, number, one_of, repeat, sequence, text }
+import ./pattern { Pattern, digits, names, number, one_of, optional, repeat, sequence, text }
 import ./src/plain_parser { random_forms, random_message }
 
 fn fuel_codec() -> Codec {
@@ -142,6 +142,15 @@ test "only the irregular lines of a message are plain" {
     Line { text: "", form: none },
     Line { text: "FUEL 01 KG", form: 0 },
   ]
+}
+
+test "CR CR LF isn't a line ending, but a form can take the first CR" {
+  grammar = Grammar.new([text("MVT"), sequence([text("FUEL"), optional(text("\r"))])])
+  message = "MVT\r\r\nFUEL\r\r\n"
+  for codec in [Codec.train(grammar, []), Codec.train(grammar, [message])] {
+    expect codec.classify(message).map(line => line.form) == [none, 1]
+    expect codec.decode(codec.encode(message)) == message
+  }
 }
 
 test "a packet that isn't UTF-8 text is damaged" {

@@ -1,4 +1,5 @@
 import random
+import tasks
 import ../pattern { Pattern, digits, names, number, one_of, optional, repeat, sequence, text }
 import ./plain_parser { plain_parse, random_forms, random_line }
 import ./table_parser { near_match, nested_repeats, table_parse }
@@ -72,6 +73,24 @@ test "the limits of nested repeats don't multiply the search" {
 test "a dead end is tried again if more rounds are left" {
   words = repeat(names(["A", "AA", "B"]), 0, 3)
   expect choices_in(words, "AABB") == [0, 1, 0, 2, 0, 2, 1]
+}
+
+test "the earliest reading is chosen, however hard it is to find" {
+  var nest = text("A")
+  for _ in 0..6 { nest = repeat(one_of([text("A"), nest]), 1, 30) }
+  form = sequence([nest, repeat(text("A"), 50, 60)])
+  limits = tasks.Limits { cpu: :total(1s), memory: 256 << 20 }
+  choices = tasks.isolated(limits: limits, () => choices_in(form, "A".repeat(110)))
+
+  // The nest's first 29 rounds take an A, and its last takes the next level, which takes 30 As.
+  takes_an_a: List<Size> = [another_round, 0]
+  expect choices
+    == List.filled(29, takes_an_a).flat_map(round => round)
+      + [another_round, 1]
+      + List.filled(30, takes_an_a).flat_map(round => round)
+      + [stop_repeating, stop_repeating]
+      + List.filled(51, Size(another_round))
+      + [stop_repeating]
 }
 
 test "a long line doesn't overflow the stack" {

@@ -14,9 +14,7 @@ fn form_within_limits(form: Pattern, line: Str) -> Size? {
 }
 
 test "a short line with a stray byte doesn't use up the memory" {
-  var nest = text("A")
-  for _ in 0..6 { nest = repeat(one_of([text("A"), nest]), 1, 30) }
-  expect form_within_limits(nest, "A".repeat(60) + "!") is none
+  expect form_within_limits(six_deep(), "A".repeat(60) + "!") is none
 }
 
 test "a long line with a stray byte doesn't take quadratic time" {
@@ -49,4 +47,74 @@ test "a stray byte rules out a pattern quickly, whatever its limits" (seed: Int)
   line = "1".repeat(rng.below(200)) + "!" + "1".repeat(rng.below(5))
   expect form_within_limits(nest, line) is none
   expect form_within_limits(one_of([nest, repeat(names(["1", "!"]), 1, 300)]), line) == 0
+}
+
+// Trains, classifies, encodes and decodes within the limits, with no samples and with the message
+// as the only one.
+fn expect_forms(forms: [Pattern], message: Str, expected: [Size?], cpu: Duration = 1s) {
+  grammar = Grammar.new(forms)
+  promised = tasks.Limits { cpu: :total(cpu), memory: 256 << 20 }
+  trained = tasks.isolated(limits: promised, () => Codec.train(grammar, [message]))
+  for codec in [Codec.train(grammar, []), trained] {
+    taken = tasks.isolated(limits: promised, () => codec.classify(message).map(line => line.form))
+    expect taken == expected
+    packet = tasks.isolated(limits: promised, () => codec.encode(message))
+    expect codec.decode(packet) == message
+  }
+}
+
+fn six_deep() -> Pattern {
+  var nest = text("A")
+  for _ in 0..6 { nest = repeat(one_of([text("A"), nest]), 1, 30) }
+  nest
+}
+
+fn then_one_or_two_bs(first: Pattern) -> Pattern { sequence([first, repeat(text("B"), 1, 2)]) }
+
+fn run_of_as(count: Size) -> Text { "A".repeat(count) }
+
+test "a line with one round too many is plain text" {
+  expect_forms([then_one_or_two_bs(six_deep())], run_of_as(60) + "BBB", [none])
+}
+
+test "a line that breaks one form's limit takes the next form that fits" {
+  forms = [
+    then_one_or_two_bs(six_deep()),
+    sequence([repeat(text("A"), 1), text("BBB")]),
+    sequence([repeat(text("A"), 1), repeat(text("B"), 1)]),
+  ]
+
+  expect_forms(forms, run_of_as(60) + "BBB", [1])
+  expect_forms(forms, run_of_as(60) + "BB", [0])
+}
+
+test "a line that breaks a limit doesn't hold up the lines around it" {
+  forms = [then_one_or_two_bs(six_deep()), text("MVT")]
+  expect_forms(forms, "MVT\n{run_of_as(247)}BBB\nMVT", [1, none, 1])
+}
+
+test "twenty levels of small limits don't multiply the work" {
+  var nest = text("A")
+  for _ in 0..20 { nest = repeat(nest, 1, 2) }
+  expect_forms([then_one_or_two_bs(nest)], run_of_as(100) + "BBB", [none])
+  expect_forms([then_one_or_two_bs(nest)], run_of_as(100) + "BB", [0])
+}
+
+test "a reading that's hard to find is still found" {
+  forms = [sequence([six_deep(), repeat(text("A"), 50, 60)]), repeat(text("A"), 1)]
+  expect_forms(forms, run_of_as(50), [1])
+  expect_forms(forms, run_of_as(110), [0])
+}
+
+test "a repeat can need thousands of rounds" {
+  forms = [repeat(repeat(text("A"), 1), 4000)]
+  expect_forms(forms, run_of_as(4000), [0], cpu: 5s)
+  expect_forms(forms, run_of_as(3999), [none], cpu: 5s)
+}
+
+test "names that start with each other don't stall a short line" {
+  runs = names(List.filled_by(250, i => run_of_as(249 - i)))
+  round = sequence(List.filled(96, runs) + [text("A")])
+  expect_forms([repeat(round, 250, 250)], run_of_as(250), [0])
+  expect_forms([repeat(round, 1)], run_of_as(249) + "!", [none])
 }
