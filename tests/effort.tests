@@ -1,5 +1,6 @@
 // The proofs say that parsing ends, but not when. These tests limit its time and memory.
 
+import bitset { BitSet }
 import opsgram { Codec, Grammar }
 import random { Rng }
 import tasks
@@ -117,4 +118,104 @@ test "names that start with each other don't stall a short line" {
   round = sequence(List.filled(96, runs) + [text("A")])
   expect_forms([repeat(round, 250, 250)], run_of_as(250), [0])
   expect_forms([repeat(round, 1)], run_of_as(249) + "!", [none])
+}
+
+// Any pattern that matches only runs of ones, made of at most `size` patterns.
+fn tangle(edit rng: Rng, size: Int) -> Pattern {
+  if size < 4 {
+    if rng.chance(0.8) { return ambiguous_nest(edit rng, 0) }
+    step = rng.between(1, 3)
+    return names(List.filled_by(80, i => "1".repeat((i + 1) * step)))
+  }
+
+  share = if rng.chance(0.7) { 1 } else { rng.between(1, size - 3) }
+  kind = rng.below(10)
+  if kind < 4 {
+    small = tangle(edit rng, share)
+    large = tangle(edit rng, size - share - 2)
+    return match kind {
+      0 => one_of([small, large])
+      1 => one_of([large, small])
+      2 => sequence([small, optional(large)])
+      else => sequence([large, optional(small)])
+    }
+  }
+
+  fewest = if rng.chance(0.8) {
+    1
+  } else {
+    rng.between(2, if rng.chance(0.2) { 60 } else { 3 })
+  }
+
+  more = rng.below(if rng.chance(0.5) { 3 } else { 300 })
+  repeat(tangle(edit rng, size - 1), fewest, if rng.chance(0.1) { none } else { fewest + more })
+}
+
+// The lengths, up to `longest`, of the runs of ones that a tangle matches.
+fn run_lengths(pattern: Pattern, longest: Size) -> BitSet {
+  var lengths = BitSet.new()
+  match pattern {
+    :text(wording) => lengths.add(wording.size)
+    :names(list) => for name in list { lengths.add(name.size) }
+    :number(range) => for width in 1..="{range.high}".size { lengths.add(width) }
+    :one_of(alternatives) => for part in alternatives {
+      lengths.add_all(run_lengths(part, longest))
+    }
+    :sequence(parts) => {
+      lengths.add(0)
+      for part in parts { lengths = sums(lengths, run_lengths(part, longest), longest) }
+    }
+    :repeat(part, times) => {
+      round = run_lengths(part, longest)
+      var latest = BitSet.of([0])
+      for rounds in 0..=min(times.max else longest, longest) {
+        if rounds >= times.min {
+          latest.remove_all(lengths)
+          lengths.add_all(latest)
+        }
+
+        latest = sums(latest, round, longest)
+      }
+    }
+  }
+
+  lengths
+}
+
+fn sums(firsts: BitSet, seconds: BitSet, longest: Size) -> BitSet {
+  var found = BitSet.new()
+  for first in firsts.iter() {
+    for second in seconds.iter() {
+      if first + second > longest { break }
+      found.add(first + second)
+    }
+  }
+
+  found
+}
+
+test "with any 100 patterns, a line of 250 bytes takes its earliest form within the limits" {
+  set_time_limit(300s)
+
+  var rng = random.new(1), taken = Map<Size?, Int>()
+  for _ in 0..30 {
+    ones = rng.between(100, 247)
+    bs = rng.between(2, 3)
+    owed = rng.between(1, 100)
+    first = tangle(edit rng, rng.between(10, 60))
+    second = sequence([tangle(edit rng, 28), repeat(text("1"), owed, owed + 2)])
+    forms = [then_one_or_two_bs(first), sequence([second, repeat(text("B"), 2, 3)])]
+    expected: Size? = if bs == 2 and run_lengths(first, ones).has(ones) {
+      0
+    } else if run_lengths(second, ones).has(ones) {
+      1
+    } else {
+      none
+    }
+
+    expect_forms(forms, "1".repeat(ones) + "B".repeat(bs), [expected])
+    taken.increment(expected)
+  }
+
+  expect taken.size == 3
 }
