@@ -15,7 +15,7 @@ pub fn Hops.staying(places: Size) -> Hops {
 }
 
 // Adds the places that `start` leads to.
-pub fn Hops.add_ends(self, start: Size, edit ends: BitSet) {
+pub fn Hops.add_ends(self, start: Int, edit ends: BitSet) {
   if @rows.get(start) is some(row) { ends.add_all(row) }
 }
 
@@ -23,10 +23,14 @@ pub fn Hops.leads_to_any(self, start: Size, ends: BitSet) -> Bool {
   @rows.get(start) is some(row) and row.has_any(ends)
 }
 
-// The places that any of the starts leads to.
-pub fn Hops.ends_from(self, starts: BitSet) -> BitSet {
+// The places that any of the starts leads to, leaving out the starts above `highest`.
+pub fn Hops.ends_from(self, starts: BitSet, highest: Int = Int.max_value()) -> BitSet {
   var ends = BitSet.new()
-  for start in starts.iter() { @add_ends(start, edit ends) }
+  for start in starts.iter() {
+    if start > highest { break }
+    @add_ends(start, edit ends)
+  }
+
   ends
 }
 

@@ -2,13 +2,16 @@
 //
 // The search keeps its own stack, so a long line can't overflow the real one. It remembers its dead
 // ends, and never enters one twice. But the limits of repeats multiply the states that it can be
-// in, so each form is first searched without them, which takes linear time. Only a line whose
-// earliest reading then breaks a limit can take longer.
+// in, so each form is first searched without them, which takes linear time. If a form still makes
+// the search turn back too often, it starts again with a guide, which knows every dead end in
+// advance. That finds the same reading, but a guide is too costly to make for every line.
 
-part parser_proof
+part guide, parser_proof
 
+import bitset { BitSet }
 import ../pattern { Times }
 import ./grammar { Grammar, Names, Number, Repeat, are_positions }
+import ./hops { Hops }
 
 // A repeat's two options, in the order that they're tried.
 pub const another_round = 0
@@ -31,6 +34,10 @@ data State { node: Size, at: Size, quota: Quota }
 // The rounds that a repeat still needs and still allows, and the quota of the repeat around it.
 data Quota { needed: Size, allowed: Int, outer: QuotaId }
 
+fn Quota.of(times: Times, outer: QuotaId) -> Quota {
+  Quota { needed: times.min, allowed: times.max else unlimited, outer }
+}
+
 // A position in the parser's `quotas`. Equal quotas have the same one.
 type QuotaId = Int
 
@@ -48,13 +55,16 @@ data Move { option: Size, to: State }
 
 // A parser only holds working memory, which it reuses from line to line. `dead_ends` has the most
 // rounds that were allowed when a state failed, since with fewer it would fail too. `hopeless` has
-// the nodes and positions that fail with any quota.
+// the nodes and positions that fail with any quota. `patience` is how much more work may be wasted
+// on this form before it needs a `guide`.
 pub type Parser {
   path: List<Fork> = [],
   dead_ends: Map<State, Int> = Map(),
   hopeless: Set<(Size, Size)> = Set(),
   quotas: List<Quota> = [],
   quota_ids: Map<Quota, QuotaId> = Map(),
+  patience: Int = 0,
+  guide: Guide? = none,
 }
   claim every quota in @quotas { no_quota_id <= quota.outer < @quotas.size }
   claim every _, id in @quota_ids { 0 <= id < @quotas.size }
@@ -101,6 +111,8 @@ fn Parser.reset(edit self) {
 
   @path.clear()
   @quotas.clear()
+  @patience = 0
+  @guide = none
 
   // To the prover, a Map that's been cleared isn't identical to a new one.
   @dead_ends = Map()
@@ -114,16 +126,45 @@ fn Parser.find_form(edit self, grammar: Grammar, line: [u8]) -> Size? {
     form < grammar.forms.size and @is_in(grammar, line) and @has_chosen()
   }
 
+  // Each form's nodes come after those of the forms before it, and end with its start.
+  var end: Size = 0
   for form, start in grammar.forms {
-    if not @search(grammar, line, start, :loose) { continue }
+    first = end
+    end = max(end, start + 1)
 
-    // Strict readings are among the loose ones, so if the earliest of those is strict, it stands.
-    if not @path.any(fork => fork.has_limits(grammar)) { return form }
-    @path.clear()
-    if @search(grammar, line, start, :strict) { return form }
+    // Most forms are ruled out by their first words, which is quicker than setting up a search.
+    if grammar.nodes[start] is :wording(wording) and not line.starts_with(wording.text) { continue }
+
+    @patience = patience_for(end - first, line.size)
+    if @search_unguided(grammar, line, start) { return form }
+    if @patience < 0 and @search_guided(grammar, line, first, start) { return form }
   }
 
   none
+}
+
+// Enough to turn back a few times at each node and byte. A guide's memory grows with the square of
+// the line's length, so on a long line the search may use about as much first.
+fn patience_for(nodes: Size, bytes: Size) -> Int {
+  nodes.saturating_mul(bytes).saturating_mul(4 + bytes / 4096).saturating_add(1000)
+}
+
+// Also returns false if it runs out of patience.
+fn Parser.search_unguided(edit self, grammar: Grammar, line: [u8], start: Size) -> Bool {
+  if not @search(grammar, line, start, :loose) { return false }
+
+  // Strict readings are among the loose ones, so if the earliest of those is strict, it stands.
+  if not @path.any(fork => fork.has_limits(grammar)) { return true }
+  @path.clear()
+  @search(grammar, line, start, :strict)
+}
+
+fn Parser.search_guided(edit self, grammar: Grammar, line: [u8], first: Size, start: Size) -> Bool {
+  @reset()
+  @guide = Guide.new(grammar, line, first, start)
+  is_found = @search(grammar, line, start, :strict)
+  @guide = none
+  is_found
 }
 
 fn Fork.has_limits(self, grammar: Grammar) -> Bool {
@@ -175,16 +216,19 @@ fn Parser.search(edit self, grammar: Grammar, line: [u8], start: Size, rigor: Ri
         proof steps_use_up_work(here, 1, state, grammar, line)
         continue
       }
-      :start_repeat(repeat) => {
-        outer = @id_of(state.quota)
-        times = rigor.applied_to(repeat.times)
-        state.quota = Quota { needed: times.min, allowed: times.max else unlimited, outer }
+      :start_repeat(repeat) => if @may_finish(line, state) {
+        if edit @guide is some(guide) {
+          :repeat(head) = grammar.nodes[repeat.next] else never
+          guide.set_goals(head, line, state.advance(repeat.next, 0))
+        }
+
+        state.quota = Quota.of(rigor.applied_to(repeat.times), @id_of(state.quota))
         state.node = repeat.next
         proof steps_use_up_work(here, 1, state, grammar, line)
         continue
       }
       :branch(_) | :names(_) | :number(_) | :repeat(_) => {
-        if not @is_dead_end(state) { @path.push(Fork { state }) }
+        if @may_finish(line, state) and not @is_dead_end(state) { @path.push(Fork { state }) }
       }
     }
 
@@ -210,16 +254,21 @@ fn Parser.take_next_option(edit self, grammar: Grammar, line: [u8], rigor: Rigor
     invariant @is_in(grammar, line) and every i in 0..@path.size - 1 { @path[i].tried > 0 }
     invariant @work(grammar, line) <= (old self).work(grammar, line)
 
+    if @patience < 0 { @path.clear() }
     Fork { state, tried } = try @path.pop()
     move: Move? = match grammar.nodes[state.node] {
       :branch(branch) => {
         branch.targets.get(tried)
           .map(target => Move { option: tried, to: state.advance(target, 0) })
       }
-      :names(names) => next_name(names, line, state, tried)
+      :names(names) => @next_name(names, line, state, tried)
       :number(number) => next_number(number, line, state, tried)
       :repeat(repeat) => @next_round(repeat, line, state, tried)
       :wording(_) | :start_repeat(_) | :end_of_line => never
+    }
+
+    if @guide is none and (tried > 0 or move is none) {
+      @patience -= if grammar.nodes[state.node] is :names(names) { names.lengths.size } else { 1 }
     }
 
     if move is some(Move { option, to }) {
@@ -248,7 +297,12 @@ fn Parser.is_dead_end(self, state: State) -> Bool {
   @dead_ends.get(state.without_allowance()) is some(allowed) and state.quota.allowed <= allowed
 }
 
-fn next_name(names: Names, line: [u8], state: State, tried: Size) -> Move? {
+// Without a guide, any state may.
+fn Parser.may_finish(self, line: [u8], state: State) -> Bool {
+  @guide is not some(guide) or guide.can_finish(line, state)
+}
+
+fn Parser.next_name(self, names: Names, line: [u8], state: State, tried: Size) -> Move? {
   proved require are_positions(names.positions, names.list)
   claim if result is some(Move { option, to }) {
     tried <= option < names.list.size
@@ -266,7 +320,11 @@ fn next_name(names: Names, line: [u8], state: State, tried: Size) -> Move? {
 
     word = line.slice(state.at, state.at + length) else continue
     position = names.positions.get(word) else continue
-    if tried <= position < earliest { earliest = position }
+
+    // Each try looks up every length, so it's too slow to leave dead ends to be found one by one.
+    if tried <= position < earliest and @may_finish(line, state.advance(names.next, length)) {
+      earliest = position
+    }
   }
 
   name = try names.list.get(earliest)

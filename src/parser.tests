@@ -145,3 +145,40 @@ test "dead ends and quotas never hide the earliest reading of nested repeats" {
   // Plenty of the lines were long, and made the search turn back often.
   expect parsed_lines >= 50 and refused_lines >= 50
 }
+
+// Few lines need a guide, so this gives one to every form.
+fn guided_parse(grammar: Grammar, line: Str) -> (Size, List<Size>)? {
+  var parser = Parser.new(), choices = List<Size>()
+  for form, start in grammar.forms {
+    is_found = parser.search_guided(grammar, line, 0, start)
+
+    // A guide that let the search into a dead end could have given the right answer slowly.
+    expect parser.dead_ends.is_empty()
+    if not is_found { continue }
+    parser.add_choices(grammar, line, edit choices)
+    return (form, choices)
+  }
+
+  none
+}
+
+test "a guide leads straight to the earliest reading" (seed: Int) {
+  var rng = random.new(seed)
+  forms = random_forms(edit rng)
+  grammar = Grammar.new(forms)
+  for _ in 0..10 {
+    line = random_line(edit rng, forms)
+    expect guided_parse(grammar, line) == table_parse(forms, line)
+  }
+}
+
+test "a guide leads straight through nested repeats" (seed: Int) {
+  var rng = random.new(seed)
+  depth = rng.between(1, 3)
+  nest = nested_repeats(edit rng, depth)
+  rest = nested_repeats(edit rng, 1)
+  forms = [sequence([nest, rest]), nest]
+  whole_line = near_match(edit rng, nest) + near_match(edit rng, rest)
+  line = whole_line.first_bytes(80)
+  expect guided_parse(Grammar.new(forms), line) == table_parse(forms, line)
+}

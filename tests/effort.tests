@@ -116,8 +116,10 @@ test "a repeat can need thousands of rounds" {
 test "names that start with each other don't stall a short line" {
   runs = names(List.filled_by(250, i => run_of_as(249 - i)))
   round = sequence(List.filled(96, runs) + [text("A")])
-  expect_forms([repeat(round, 250, 250)], run_of_as(250), [0])
-  expect_forms([repeat(round, 1)], run_of_as(249) + "!", [none])
+
+  // A test counts steps, which overstate this work's time. test/hard_lines.sh holds it to a second.
+  expect_forms([repeat(round, 250, 250)], run_of_as(250), [0], cpu: 3s)
+  expect_forms([repeat(round, 1)], run_of_as(249) + "!", [none], cpu: 3s)
 }
 
 // Any pattern that matches only runs of ones, made of at most `size` patterns.
@@ -198,16 +200,16 @@ test "with any 100 patterns, a line of 250 bytes takes its earliest form within 
   set_time_limit(300s)
 
   var rng = random.new(1), taken = Map<Size?, Int>()
-  for _ in 0..30 {
-    ones = rng.between(100, 247)
-    bs = rng.between(2, 3)
+  for _ in 0..60 {
+    ones = rng.between(100, 246)
+    bs = rng.between(2, 4)
     owed = rng.between(1, 100)
     first = tangle(edit rng, rng.between(10, 60))
     second = sequence([tangle(edit rng, 28), repeat(text("1"), owed, owed + 2)])
     forms = [then_one_or_two_bs(first), sequence([second, repeat(text("B"), 2, 3)])]
     expected: Size? = if bs == 2 and run_lengths(first, ones).has(ones) {
       0
-    } else if run_lengths(second, ones).has(ones) {
+    } else if bs <= 3 and run_lengths(second, ones).has(ones) {
       1
     } else {
       none
