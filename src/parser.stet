@@ -121,7 +121,7 @@ fn Parser.reset(edit self) {
 }
 
 fn Parser.find_form(edit self, grammar: Grammar, line: [u8]) -> Size? {
-  proved require @path.is_empty()
+  proved require @path.is_empty(), @guide is none
   claim if result is some(form) {
     form < grammar.forms.size and @is_in(grammar, line) and @has_chosen()
   }
@@ -129,6 +129,8 @@ fn Parser.find_form(edit self, grammar: Grammar, line: [u8]) -> Size? {
   // Each form's nodes come after those of the forms before it, and end with its start.
   var end: Size = 0
   for form, start in grammar.forms {
+    invariant @is_in(grammar, line) and @path.is_empty()
+
     first = end
     end = max(end, start + 1)
 
@@ -151,6 +153,9 @@ fn patience_for(nodes: Size, bytes: Size) -> Int {
 
 // Also returns false if it runs out of patience.
 fn Parser.search_unguided(edit self, grammar: Grammar, line: [u8], start: Size) -> Bool {
+  proved require start < grammar.nodes.size, @is_in(grammar, line), @path.is_empty()
+  claim @is_in(grammar, line) and if result { @has_chosen() } else { @path.is_empty() }
+
   if not @search(grammar, line, start, :loose) { return false }
 
   // Strict readings are among the loose ones, so if the earliest of those is strict, it stands.
@@ -160,6 +165,9 @@ fn Parser.search_unguided(edit self, grammar: Grammar, line: [u8], start: Size) 
 }
 
 fn Parser.search_guided(edit self, grammar: Grammar, line: [u8], first: Size, start: Size) -> Bool {
+  proved require start < grammar.nodes.size
+  claim @is_in(grammar, line) and if result { @has_chosen() } else { @path.is_empty() }
+
   @reset()
   @guide = Guide.new(grammar, line, first, start)
   is_found = @search(grammar, line, start, :strict)
@@ -199,8 +207,8 @@ inline fn Fork.add_choices(self, grammar: Grammar, line: [u8], edit choices: Lis
 }
 
 fn Parser.search(edit self, grammar: Grammar, line: [u8], start: Size, rigor: Rigor) -> Bool {
-  proved require start < grammar.nodes.size, @path.is_empty()
-  claim if result { @is_in(grammar, line) and @has_chosen() } else { @path.is_empty() }
+  proved require start < grammar.nodes.size, @is_in(grammar, line), @path.is_empty()
+  claim @is_in(grammar, line) and if result { @has_chosen() } else { @path.is_empty() }
   claim never panics
 
   var state = State { node: start, at: 0, quota: no_quota }
@@ -298,12 +306,13 @@ fn Parser.is_dead_end(self, state: State) -> Bool {
 }
 
 // Without a guide, any state may.
-fn Parser.may_finish(self, line: [u8], state: State) -> Bool {
+inline fn Parser.may_finish(self, line: [u8], state: State) -> Bool {
   @guide is not some(guide) or guide.can_finish(line, state)
 }
 
 fn Parser.next_name(self, names: Names, line: [u8], state: State, tried: Size) -> Move? {
   proved require are_positions(names.positions, names.list)
+  proved require @guide is not some(guide) or names.next < guide.routes.size
   claim if result is some(Move { option, to }) {
     tried <= option < names.list.size
       and to.at == state.at + names.list[option].size

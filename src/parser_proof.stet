@@ -18,7 +18,7 @@ spec fn Fork.is_choice(self, grammar: Grammar, line: [u8]) -> Bool {
 }
 
 spec fn Parser.is_in(self, grammar: Grammar, line: [u8]) -> Bool {
-  every fork in @path {
+  (@guide is not some(guide) or guide.fits(grammar)) and every fork in @path {
     fork.state.is_in(grammar, line, @quotas.size) and fork.is_choice(grammar, line)
   }
 }
