@@ -32,6 +32,13 @@ test "a repeat leads where making its rounds one at a time does" (seed: Int) {
   }
 }
 
+test "a limit holds even if it's next to the line's length" {
+  byte = Hops { rows: [BitSet.new()] + List.filled_by(8, end => BitSet.of([end])) }
+  most = each(0..11)
+  repeated = byte.repeated_before(Times { min: 0, max: most }, Hops.staying(9))
+  expect repeated.rows[8].first_from(0) == max(8 - most, 0)
+}
+
 test "a repeat's limits can be far beyond the line's length" {
   byte = Hops { rows: [BitSet.new(), BitSet.of([0]), BitSet.of([1])] }
   huge = 1 << 56

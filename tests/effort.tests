@@ -94,6 +94,11 @@ test "a line that breaks a limit doesn't hold up the lines around it" {
   expect_forms(forms, "MVT\n{run_of_as(247)}BBB\nMVT", [1, none, 1])
 }
 
+test "a hard form is found after an empty one" {
+  hard = sequence([six_deep(), repeat(text("A"), 50, 60)])
+  expect_forms([text("MVT"), text(""), hard], "\n" + run_of_as(51), [1, 2])
+}
+
 test "twenty levels of small limits don't multiply the work" {
   var nest = text("A")
   for _ in 0..20 { nest = repeat(nest, 1, 2) }
