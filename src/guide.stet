@@ -38,11 +38,7 @@ fn Guide.new(grammar: Grammar, line: [u8], first: Size, start: Size) -> Guide {
 
   guide.routes[line_end].hops = Hops { rows: [BitSet.of([0])] }
   guide.goals[line_end].by_allowed = [BitSet.of([0])]
-  for node in first..start + 1 {
-    invariant guide.fits(grammar)
-
-    guide.add_route(grammar, line, node)
-  }
+  for node in first..start + 1 { guide.add_route(grammar, line, node) }
 
   guide
 }

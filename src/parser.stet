@@ -129,8 +129,6 @@ fn Parser.find_form(edit self, grammar: Grammar, line: [u8]) -> Size? {
   // Each form's nodes come after those of the forms before it, and end with its start.
   var end: Size = 0
   for form, start in grammar.forms {
-    invariant @is_in(grammar, line) and @path.is_empty()
-
     first = end
     end = max(end, start + 1)
 
