@@ -13,9 +13,12 @@ None.
 5. A packet that was cut short, or has bytes added to its end, is refused and never misread.
 6. No message or packet crashes or hangs the codec.
 7. With a grammar of up to 100 patterns, a line of up to 250 bytes takes at most a second and 256 MB
-   in `encode`, `train` or `classify`, however its repeats are nested and limited. On longer lines,
-   a further level of nesting never multiplies the work.
+   in `encode`, `train`, `classify` or `fields`, however its repeats are nested and limited. On
+   longer lines, a further level of nesting never multiplies the work.
 8. A later build makes the same packets, saved models and fingerprints as an earlier one.
+9. `field` and `given` change only what a message costs, and never whether or how a line parses.
+   `field` alone changes no packet.
+10. No field's value passes from one message or sample to another, so each packet stands alone.
 
 ## Other rules
 - The order in which forms follow each other is learned from the samples, and never enforced.
@@ -32,3 +35,7 @@ None.
 - A grammar with no forms and a codec with no samples both work. So does any choice that the samples
   never made.
 - A message is UTF-8 text, and a packet that decodes to anything else is damaged.
+- A field's name can be any text but the empty one, and names are compared exactly.
+- A `given` may come before its `field`, and is accepted even if no line could ever set that field.
+- A value is remembered even if only one sample had it. But a `given` is only trusted at a choice as
+  far as samples with the same value agree there, so if no value occurs twice, it saves nothing.
