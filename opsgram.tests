@@ -1,5 +1,6 @@
 import random { Rng }
 import ./pattern { Pattern, digits, names, number, one_of, optional, repeat, sequence, text }
+import ./src/marks { unmarked, with_marks }
 import ./src/plain_parser { random_forms, random_message }
 
 fn fuel_codec() -> Codec {
@@ -53,6 +54,15 @@ test "fixed wording doesn't change a packet" (amount: u16) {
   grammar = Grammar.new([sequence([text(wording), number(0, 99_999)])])
   wordy = Codec.train(grammar, ["{wording}5200", "{wording}800"])
   expect wordy.encode("{wording}{amount}") == bare.encode("{amount}")
+}
+
+test "fields alone don't change a packet" (seed: Int) {
+  var rng = random.new(seed)
+  forms = random_forms(edit rng).map(unmarked)
+  messages = List.filled_by(12, _ => random_message(edit rng, forms))
+  bare = Codec.train(Grammar.new(forms), messages[..8])
+  named = Codec.train(Grammar.new(with_marks(edit rng, forms)), messages[..8])
+  for message in messages { expect named.encode(message) == bare.encode(message) }
 }
 
 test "the earliest alternative is sent even where a later one would be cheaper" {

@@ -10,6 +10,7 @@ pub type Pattern =
   | repeat(Pattern, Times)
   | number(NumberRange)
   | names(List<Text>)
+  | field(Text, Pattern)
 
 // With no `max`, there's no upper limit.
 pub data Times { min: Size, max: Size? }
@@ -46,3 +47,6 @@ pub fn digits(width: Size, low: Int, high: Int) -> Pattern {
 // The earliest of the names with which the whole line parses. A long list is as quick as a short
 // one.
 pub fn names(take list: List<Text>) -> Pattern { :names(list) }
+
+// The part, whose text becomes the value of the field with this name. Many places may use one name.
+pub fn field(name: Str, take part: Pattern) -> Pattern { :field(name, part) }

@@ -352,6 +352,7 @@ fn replay_form(
           repeat.body
         }
       }
+      :start_field(edge) | :end_field(edge) => edge.next
     }
   }
 

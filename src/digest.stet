@@ -32,6 +32,11 @@ fn describe(pattern: Pattern, edit out: List<u8>) {
       put_header('n', [list.size], edit out)
       for name in list { describe_text(name, edit out) }
     }
+    :field(name, part) => {
+      out.push('f')
+      describe_text(name, edit out)
+      describe(part, edit out)
+    }
   }
 }
 

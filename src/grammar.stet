@@ -46,6 +46,8 @@ pub type Node =
   | number(Number)
   | start_repeat(RepeatStart)
   | repeat(Repeat)
+  | start_field(FieldEdge)
+  | end_field(FieldEdge)
   | end_of_line
 
 pub data Wording { text: Text, next: Size }
@@ -78,19 +80,24 @@ pub data RepeatStart { times: Times, next: Size }
 // The choice between another round of `body`, which leads back here, and going on to `next`.
 pub data Repeat { site: Size, times: Times, body: Size, next: Size }
 
-// `forms` has the first node of each form that a line can take.
+// Either end of a field. `field` is the position of its name in the grammar's `field_names`.
+pub data FieldEdge { field: Size, next: Size }
+
+// `forms` has the first node of each form that a line can take. `field_names` is sorted.
 pub type Grammar {
   internal digest: u32,
   internal readonly forms: List<Size> = [],
   internal readonly nodes: List<Node> = [],
   internal readonly sites: List<Site>,
+  internal readonly field_names: List<Text>,
   internal readonly nesting: ProofOnly<List<Nesting>> = proof_only([]),
 }
   claim has_message_sites(@sites, @forms.size)
   claim @nesting.size == @nodes.size
   claim every at, node in @nodes { is_sound(node, at, @nesting, @sites) }
   claim every at, node in @nodes { starts_its_repeat(node, @nesting[at], @nodes, @nesting) }
-  claim every start in @forms { start < @nesting.size and @nesting[start].depth == 0 }
+  claim every node in @nodes { has_its_name(node, @field_names) }
+  claim every start in @forms { start < @nesting.size and @nesting[start].is_outermost() }
 
 pub table Mistake   | description: Str {
   nothing_to_choose | "a list of alternatives or names is empty"
@@ -99,6 +106,7 @@ pub table Mistake   | description: Str {
   too_narrow        | "a number's upper limit has more digits than its width"
   bad_times         | "a repeat's minimum is above its maximum"
   repeats_nothing   | "a repeated part can be empty, so its rounds can't be counted"
+  unnamed_field     | "a field's name is empty"
 }
 
 // `form` is the position of the form that has the mistake, counted from 0.
@@ -113,9 +121,10 @@ pub fn Grammar.new(forms: [Pattern]) -> Grammar fails GrammarError {
   var grammar = Grammar {
     digest: digest.of_forms(forms),
     sites: message_sites(as_options(first_form + forms.size)),
+    field_names: field_names_in(forms),
   }
 
-  end = grammar.add_node(:end_of_line, proof_only(Nesting { depth: 0, must_write: false }))
+  end = grammar.add_node(:end_of_line, proof_only(Nesting {}))
   for form, pattern in forms {
     start = grammar.compile(pattern, end) catch mistake { fail GrammarError { form, mistake } }
     grammar.forms.push(start)
@@ -134,6 +143,31 @@ fn message_sites(kinds: Options) -> List<Site> {
     Site { options: 256, contexts: 1 },
     Site { options: 256, contexts: 256 * 256 },
   ]
+}
+
+fn field_names_in(forms: [Pattern]) -> List<Text> {
+  var found = Set<Text>()
+  for form in forms { add_field_names(form, edit found) }
+  found.keys().sorted()
+}
+
+fn add_field_names(pattern: Pattern, edit found: Set<Text>) {
+  match pattern {
+    :text(_) | :number(_) | :names(_) => {}
+    :sequence(parts) | :one_of(parts) => for part in parts { add_field_names(part, edit found) }
+    :repeat(part, _) => add_field_names(part, edit found)
+    :field(name, part) => {
+      found.add(name)
+      add_field_names(part, edit found)
+    }
+  }
+}
+
+fn Grammar.field_named(self, name: Str) -> Size fails Mistake {
+  claim if succeeds { result < @field_names.size }
+
+  if name.is_empty() { fail :unnamed_field }
+  @field_names.partition_point(other => other < name)
 }
 
 // Adds nodes that match the pattern and then go on to `next`, and returns the first of them.
@@ -172,7 +206,24 @@ fn Grammar.compile(edit self, pattern: Pattern, next: Size) -> Size fails Mistak
     :repeat(part, times) => @compile_repeat(part, times, next)
     :number(range) => @compile_number(range, next)
     :names(list) => @compile_names(list, next)
+    :field(name, part) => @compile_field(name, part, next)
   }
+}
+
+fn Grammar.compile_field(edit self, name: Str, part: Pattern, next: Size) -> Size fails Mistake {
+  proved require next < @nodes.size
+  claim @extends(old self)
+  claim if succeeds { @spans(result, next, matches_empty(part)) }
+
+  field = @field_named(name)
+  spec outside = @nesting[next]
+  spec inside = Nesting { ..outside, open_fields: outside.open_fields + 1 }
+  end = @add_node(:end_field(FieldEdge { field, next }), proof_only(inside))
+  body = @compile(part, end)
+  @add_node(
+    :start_field(FieldEdge { field, next: body }),
+    proof_only(outside.before(matches_empty(part))),
+  )
 }
 
 fn Grammar.compile_repeat(edit self, part: Pattern, times: Times, next: Size) -> Size
@@ -187,7 +238,7 @@ fn Grammar.compile_repeat(edit self, part: Pattern, times: Times, next: Size) ->
   if can_be_empty(part) { fail :repeats_nothing }
 
   // The body leads back to the repeat's node, so that needs its position before it can be made.
-  spec inside = Nesting { depth: @nesting[next].depth + 1, must_write: false }
+  spec inside = Nesting { ..@nesting[next], depth: @nesting[next].depth + 1, must_write: false }
   head = @add_node(:end_of_line, proof_only(inside))
   body = @compile(part, head)
   site = @add_site(2, round_contexts)
@@ -272,6 +323,7 @@ fn Grammar.compile_names(edit self, list: [Text], next: Size) -> Size fails Mist
 fn Grammar.add_node(edit self, take node: Node, nesting: ProofOnly<Nesting>) -> Size {
   proved require is_sound(node, @nodes.size, @nesting + [nesting], @sites)
   proved require starts_its_repeat(node, nesting, @nodes, @nesting)
+  proved require has_its_name(node, @field_names)
   claim @extends(old self) and result == old @nodes.size
   claim identical(@nodes, old @nodes + [node]) and @nesting == old @nesting + [nesting]
 
@@ -301,6 +353,7 @@ fn can_be_empty(pattern: Pattern) -> Bool {
     :repeat(part, times) => times.min == 0 or can_be_empty(part)
     :number(_) => false
     :names(list) => list.any(name => name.is_empty())
+    :field(_, part) => can_be_empty(part)
   }
 }
 

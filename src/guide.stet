@@ -80,6 +80,7 @@ fn Guide.add_route(edit self, grammar: Grammar, line: [u8], node: Size) {
       @routes[start.next].round_back = @routes[repeat.body].hops.reversed()
       @route_through(start.next, repeat, line)
     }
+    :start_field(edge) | :end_field(edge) => @routes[edge.next]
   }
 }
 

@@ -233,6 +233,11 @@ fn Parser.search(edit self, grammar: Grammar, line: [u8], start: Size, rigor: Ri
         proof steps_use_up_work(here, 1, state, grammar, line)
         continue
       }
+      :start_field(edge) | :end_field(edge) => {
+        state.node = edge.next
+        proof steps_use_up_work(here, 1, state, grammar, line)
+        continue
+      }
       :branch(_) | :names(_) | :number(_) | :repeat(_) => {
         if @may_finish(line, state) and not @is_dead_end(state) { @path.push(Fork { state }) }
       }
@@ -270,7 +275,7 @@ fn Parser.take_next_option(edit self, grammar: Grammar, line: [u8], rigor: Rigor
       :names(names) => @next_name(names, line, state, tried)
       :number(number) => next_number(number, line, state, tried)
       :repeat(repeat) => @next_round(repeat, line, state, tried)
-      :wording(_) | :start_repeat(_) | :end_of_line => never
+      :wording(_) | :start_repeat(_) | :start_field(_) | :end_field(_) | :end_of_line => never
     }
 
     if @guide is none and (tried > 0 or move is none) {

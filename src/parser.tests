@@ -1,6 +1,7 @@
 import random
 import tasks
 import ../pattern { Pattern, digits, names, number, one_of, optional, repeat, sequence, text }
+import ./marks { with_marks }
 import ./plain_parser { plain_parse, random_forms, random_line }
 import ./table_parser { near_match, nested_repeats, table_parse }
 
@@ -181,4 +182,17 @@ test "a guide leads straight through nested repeats" (seed: Int) {
   whole_line = near_match(edit rng, nest) + near_match(edit rng, rest)
   line = whole_line.first_bytes(80)
   expect guided_parse(Grammar.new(forms), line) == table_parse(forms, line)
+}
+
+test "marks don't change how nested repeats parse, with or without a guide" (seed: Int) {
+  var rng = random.new(seed), parser = Parser.new()
+  depth = rng.between(1, 3)
+  nest = nested_repeats(edit rng, depth)
+  whole_line = near_match(edit rng, nest)
+  line = whole_line.first_bytes(80)
+  expected = parser.form_and_choices(Grammar.new([nest]), line)
+
+  marked = Grammar.new(with_marks(edit rng, [nest]))
+  expect parser.form_and_choices(marked, line) == expected
+  expect guided_parse(marked, line) == expected
 }

@@ -2,6 +2,7 @@
 
 import random { Rng }
 import ../pattern { Pattern, digits, names, number, one_of, optional, repeat, sequence, text }
+import ./marks { with_marks }
 
 // One way to read a line up to `end`.
 data Reading { end: Size, choices: List<Size> }
@@ -47,6 +48,7 @@ fn readings(pattern: Pattern, line: [u8], before: Reading) -> List<Reading> {
         found.push(before.then(0, [width - narrowest]).then(width, spelled))
       }
     }
+    :field(_, part) => found = readings(part, line, before)
   }
 
   var ends = Set<Size>()
@@ -69,7 +71,10 @@ const words: List<Text> = ["A", "B", "AB", "AA", "0", "1", "10", "é"]
 
 fn random_word(edit rng: Rng) -> Text { words[rng.below(words.size)] }
 
-pub fn random_forms(edit rng: Rng) -> List<Pattern> { random_patterns(edit rng, 3) }
+pub fn random_forms(edit rng: Rng) -> List<Pattern> {
+  forms = random_patterns(edit rng, 3)
+  if rng.chance(0.5) { with_marks(edit rng, forms) } else { forms }
+}
 
 fn random_patterns(edit rng: Rng, depth: Int, may_be_empty: Bool = true) -> List<Pattern> {
   count = rng.between(1, 3)
@@ -117,6 +122,7 @@ pub fn random_match(edit rng: Rng, pattern: Pattern) -> Text {
       width = range.width else rng.between(1, "{range.high}".size)
       rng.between(range.low, range.high).zero_pad(width)
     }
+    :field(_, part) => random_match(edit rng, part)
   }
 }
 

@@ -1,5 +1,5 @@
 import random
-import ../pattern { Pattern, digits, names, number, one_of, repeat, sequence, text }
+import ../pattern { Pattern, digits, field, names, number, one_of, repeat, sequence, text }
 import ./model { Model }
 
 fn airports() -> Grammar { Grammar.new([names(["LHR", "JFK"])]) }
@@ -42,6 +42,11 @@ test "a model is refused by every other grammar" {
     number(10, 99),
     number(11, 99),
     digits(2, 10, 99),
+    field("x", a),
+    field("y", a),
+    field("x", sequence([a, a])),
+    sequence([field("x", a), a]),
+    sequence([a, field("x", a)]),
   ]
 
   grammars = patterns.map(pattern => Grammar.new([pattern]))

@@ -3,14 +3,17 @@
 part of grammar
 
 // Where a node stands among the repeats. `depth` is how many are open there. With `must_write`, at
-// least one byte comes between the node and the end of the innermost one's round.
-pub spec data Nesting { depth: Int, must_write: Bool }
+// least one byte comes between the node and the end of the innermost one's round. `open_fields` is
+// how many fields have started before the node, and not yet ended.
+pub spec data Nesting { depth: Int = 0, must_write: Bool = false, open_fields: Int = 0 }
+
+pub spec fn Nesting.is_outermost(self) -> Bool { @depth == 0 and @open_fields == 0 }
 
 // A node only leads to earlier ones, except where a repeat starts a round, which can't be empty.
 pub spec fn is_sound(node: Node, at: Int, nesting: [Nesting], sites: [Site]) -> Bool {
   if not 0 <= at < nesting.size { return false }
   here = nesting[at]
-  0 <= here.depth <= at and match node {
+  0 <= here.depth <= at and here.open_fields >= 0 and match node {
     :end_of_line => true
     :wording(wording) => wording.text.size > 0 and leads_to(nesting, at, wording.next, true)
     :branch(branch) => {
@@ -23,15 +26,29 @@ pub spec fn is_sound(node: Node, at: Int, nesting: [Nesting], sites: [Site]) -> 
         and leads_to(nesting, at, names.next, every name in names.list { name.size > 0 })
     }
     :number(number) => number.is_sound(sites) and leads_to(nesting, at, number.next, true)
-    :start_repeat(start) => start.next < at and nesting[start.next].depth == here.depth + 1
+    :start_repeat(start) => {
+      start.next < at
+        and nesting[start.next].depth == here.depth + 1
+        and nesting[start.next].open_fields == here.open_fields
+    }
     :repeat(repeat) => {
       has_site(sites, repeat.site, 2, round_contexts)
         and (repeat.times.max else repeat.times.min) >= repeat.times.min
         and not here.must_write
         and repeat.body < nesting.size
-        and nesting[repeat.body] == Nesting { depth: here.depth, must_write: true }
+        and nesting[repeat.body] == Nesting { ..here, must_write: true }
         and repeat.next < at
         and nesting[repeat.next].depth == here.depth - 1
+        and nesting[repeat.next].open_fields == here.open_fields
+    }
+    :start_field(start) => {
+      start.next < at
+        and nesting[start.next] == Nesting { ..here, open_fields: here.open_fields + 1 }
+    }
+    :end_field(end) => {
+      end.next < at
+        and here.open_fields > 0
+        and nesting[end.next] == Nesting { ..here, open_fields: here.open_fields - 1 }
     }
   }
 }
@@ -39,6 +56,7 @@ pub spec fn is_sound(node: Node, at: Int, nesting: [Nesting], sites: [Site]) -> 
 pub spec fn leads_to(nesting: [Nesting], at: Int, next: Int, writes: Bool) -> Bool {
   0 <= next < at < nesting.size
     and nesting[next].depth == nesting[at].depth
+    and nesting[next].open_fields == nesting[at].open_fields
     and (writes or nesting[next].must_write or not nesting[at].must_write)
 }
 
@@ -55,6 +73,10 @@ pub spec fn starts_its_repeat(
   repeat.times == start.times
     and repeat.next < nesting.size
     and (repeat.times.min > 0 or nesting[repeat.next].must_write or not here.must_write)
+}
+
+pub spec fn has_its_name(node: Node, field_names: [Text]) -> Bool {
+  node is not :end_field(end) or end.field < field_names.size
 }
 
 pub spec fn are_positions(positions: Map<List<u8>, Size>, list: [Text]) -> Bool {
@@ -103,6 +125,7 @@ spec fn Grammar.extends(self, earlier: Grammar) -> Bool {
     and earlier.nesting.is_prefix_of(@nesting)
     and earlier.sites.is_prefix_of(@sites)
     and @forms == earlier.forms
+    and @field_names == earlier.field_names
 }
 
 // The nodes of a pattern run from `start` to `next`.
@@ -113,7 +136,7 @@ spec fn Grammar.spans(self, start: Int, next: Int, may_be_empty: Bool) -> Bool {
 }
 
 spec fn Nesting.before(self, may_be_empty: Bool) -> Nesting {
-  Nesting { depth: @depth, must_write: @must_write or not may_be_empty }
+  Nesting { ..self, must_write: @must_write or not may_be_empty }
 }
 
 spec fn matches_empty(pattern: Pattern) -> Bool {
@@ -124,5 +147,6 @@ spec fn matches_empty(pattern: Pattern) -> Bool {
     :repeat(part, times) => times.min == 0 or matches_empty(part)
     :number(_) => false
     :names(list) => any name in list { name.size == 0 }
+    :field(_, part) => matches_empty(part)
   }
 }

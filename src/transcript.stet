@@ -119,7 +119,7 @@ spec fn Place.asks(self, grammar: Grammar, question: Question) -> Bool {
       last = if made < repeat.times.min { another_round } else { stop_repeating }
       question.is_about(repeat.site, min(made, round_contexts - 1), first, last)
     }
-    :wording(_) | :start_repeat(_) | :end_of_line => false
+    :wording(_) | :start_repeat(_) | :start_field(_) | :end_field(_) | :end_of_line => false
   }
 }
 
@@ -196,7 +196,7 @@ spec fn Progress.choose(self, grammar: Grammar, place: Place, option: Size) -> P
       now_made = Size.of(made + 1) else return self
       @walk(grammar, Place { node: repeat.body, rounds: outer + [now_made] })
     }
-    :wording(_) | :start_repeat(_) | :end_of_line => self
+    :wording(_) | :start_repeat(_) | :start_field(_) | :end_field(_) | :end_of_line => self
   }
 }
 
@@ -209,6 +209,7 @@ spec fn Progress.walk(self, grammar: Grammar, place: Place) -> Progress {
   match node {
     :wording(wording) => @write(wording.text).walk(grammar, Place { ..place, node: wording.next })
     :start_repeat(start) => @walk(grammar, Place { node: start.next, rounds: place.rounds + [0] })
+    :start_field(edge) | :end_field(edge) => @walk(grammar, Place { ..place, node: edge.next })
     :end_of_line => @at(:ending)
     :branch(_) | :names(_) | :number(_) | :repeat(_) => @at(:node(place))
   }

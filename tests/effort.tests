@@ -184,6 +184,7 @@ fn run_lengths(pattern: Pattern, longest: Size) -> BitSet {
         latest = sums(latest, round, longest)
       }
     }
+    :field(_, part) => lengths = run_lengths(part, longest)
   }
 
   lengths
