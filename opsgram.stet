@@ -11,6 +11,7 @@ must terminate
 import system
 import ./src/choices { Script, TooLong }
 import ./src/counts { Counts }
+import ./src/fields
 import ./src/grammar as grammars
 import ./src/model { Model }
 import ./src/packets
@@ -21,6 +22,7 @@ import ./src/saved
 pub type Grammar = grammars.Grammar
 pub type GrammarError = grammars.GrammarError
 pub type Mistake = grammars.Mistake
+pub type Field = fields.Field
 pub type LoadError = saved.LoadError
 
 // A grammar and the frequencies of its choices. Using a codec never changes it, so packets can be
@@ -145,6 +147,17 @@ spec fn lines_of(grammar: Grammar, text: Str) -> List<Line> {
   if text.is_empty() { return [] }
   (line, rest) = choices.first_line(text)
   [Line { text: line.text, form: parse_alone(grammar, line.text)?.form }] + lines_of(grammar, rest)
+}
+
+// Lists the fields that a message sets, in the order in which they end.
+pub fn Codec.fields(self, message: Str) -> List<Field> {
+  // They come from the very choices that `encode` is proved to send.
+  claim fields.are_set_by(result, @grammar, message)
+
+  claim never panics except [Script.answer, Script.finish, choices.retell, fields.whole_text]
+  claim terminates
+
+  fields.of_message(@grammar, message)
 }
 
 // No packet is the start of a longer one.

@@ -137,11 +137,12 @@ pub fn RecentBytes.next_question(self) -> Question {
   Question { site: plain_byte_site, context: @both, last: 255 }
 }
 
-// Where a replay gets its choices from. Only the claims read the `grammar` that it's given.
+// Where a replay gets its choices from. It's also told of each field, as that ends.
 internal trait Answerer {
   type Failure
 
   spec answers(self) -> [Answer]
+  spec settings(self) -> [Setting]
 
   // It may be asked the next question.
   spec is_ready(self, _grammar: Grammar) -> Bool { true }
@@ -152,7 +153,8 @@ internal trait Answerer {
   answer(edit self, grammar: Grammar, question: Question) -> Size fails Self.Failure
     proved require @is_ready(grammar),
       @transcript(grammar).is_valid(),
-      @transcript(grammar).asks(question)
+      @transcript(grammar).asks(question),
+      @transcript(grammar).settings() == @settings()
     claim if succeeds {
       question.first <= result <= question.last and @is_ready(grammar)
     }
@@ -160,6 +162,12 @@ internal trait Answerer {
       @answers() == (old self).answers() + [Answer { question, option: result }]
     }
     claim if fails { @is_stuck(grammar) and @answers() == (old self).answers() }
+    claim @settings() == (old self).settings()
+
+  set_field(edit self, grammar: Grammar, field: Size, text: [u8])
+    proved require @is_ready(grammar), field < grammar.field_names.size
+    claim @is_ready(grammar) and @answers() == (old self).answers()
+    claim @settings() == (old self).settings() + [Setting { field, text }]
 }
 
 pub spec fn Answerer.transcript(self, grammar: Grammar) -> Transcript {
@@ -168,7 +176,15 @@ pub spec fn Answerer.transcript(self, grammar: Grammar) -> Transcript {
 
 spec fn has_reached(source: any Answerer, grammar: Grammar, progress: Progress) -> Bool {
   transcript = source.transcript(grammar)
-  source.is_ready(grammar) and transcript.is_valid() and transcript.progress() == progress
+  source.is_ready(grammar)
+    and transcript.is_valid()
+    and transcript.progress() == progress
+    and source.settings() == progress.settings
+}
+
+// The same line, once a replay has written this much and told its source of the fields so far.
+spec fn Progress.as_of(self, message: [u8], source: any Answerer) -> Progress {
+  Progress { ..self, stage: :kind, message, settings: source.settings() }
 }
 
 pub spec fn has_outgrown(source: any Answerer, grammar: Grammar, max_size: Int) -> Bool {
@@ -182,7 +198,7 @@ pub data TooLong {}
 
 // Builds a message by asking for each of its choices in turn.
 internal fn replay(grammar: Grammar, max_size: Size, edit source: any Answerer) -> List<u8> {
-  proved require source.is_ready(grammar), source.answers().is_empty()
+  proved require source.is_ready(grammar), source.answers().is_empty(), source.settings().is_empty()
   claim if succeeds { result.size <= max_size }
   claim if succeeds {
     source.is_ready(grammar) and source.transcript(grammar).tells(result)
@@ -270,11 +286,7 @@ fn replay_form(
   max_size: Size,
   edit source: any Answerer,
 ) {
-  spec line = Progress {
-    ..(old source).transcript(grammar).progress(),
-    stage: :kind,
-    message: old message,
-  }
+  spec line = (old source).transcript(grammar).progress().as_of(old message, old source)
 
   proved require form < grammar.forms.size
   proved require has_reached(source, grammar, line.walk(grammar, Place {
@@ -282,7 +294,7 @@ fn replay_form(
   }))
 
   claim if succeeds {
-    has_reached(source, grammar, Progress { ..line, stage: :ending, message })
+    has_reached(source, grammar, line.as_of(message, source).at(:ending))
   }
 
   claim message.size >= old message.size
@@ -292,13 +304,16 @@ fn replay_form(
     source.is_stuck(grammar)
   }
 
-  // `rounds` has how many rounds each open repeat has made, with the innermost last.
-  var node = grammar.forms[form], rounds = List<Size>()
+  // `rounds` has how many rounds each open repeat has made, and `starts` has where each open field
+  // began in the message. The innermost ones are last.
+  var node = grammar.forms[form], rounds = List<Size>(), starts = List<Int>()
   while message.size <= max_size {
-    spec place = Place { node, rounds }
+    spec place = Place { node, rounds, starts }
 
     invariant node < grammar.nodes.size and rounds.size == grammar.nesting[node].depth
-    invariant has_reached(source, grammar, Progress { ..line, message }.walk(grammar, place))
+    invariant starts.size == grammar.nesting[node].open_fields
+    invariant every start in starts { 0 <= start <= message.size }
+    invariant has_reached(source, grammar, line.as_of(message, source).walk(grammar, place))
     invariant message.size >= old message.size
 
     // Each round writes a byte, so their count can't overflow.
@@ -352,7 +367,15 @@ fn replay_form(
           repeat.body
         }
       }
-      :start_field(edge) | :end_field(edge) => edge.next
+      :start_field(start) => {
+        starts.push(message.size)
+        start.next
+      }
+      :end_field(end) => {
+        start = starts.pop() else never
+        source.set_field(grammar, end.field, message[start..])
+        end.next
+      }
     }
   }
 
@@ -367,7 +390,7 @@ fn replay_number(
   edit source: any Answerer,
 ) {
   spec start = (old source).transcript(grammar).progress()
-  spec next = Place { node: number.next, rounds: start.rounds() }
+  spec next = Place { ..start.place(), node: number.next }
 
   proved require has_reached(source, grammar, Progress { ..start, message })
   proved require start.stage is :node(place)
@@ -423,13 +446,14 @@ pub type Script {
   pub readonly choices: List<Size>,
   answered: Size = 0,
   given: ProofOnly<List<Answer>> = proof_only([]),
+  heard: ProofOnly<List<Setting>> = proof_only([]),
 }
   claim @answered <= @choices.size and options_of(@given) == @choices[..@answered]
 
 pub spec fn options_of(answers: [Answer]) -> List<Size> { answers.map(answer => answer.option) }
 
 internal fn Script.of(grammar: Grammar, message: Str, is_verbatim: fn(Str) -> Bool) -> Script {
-  claim result.answers().is_empty()
+  claim result.answers().is_empty() and result.settings().is_empty()
   claim go_line_by_line(result.choices, grammar, message)
 
   Script { choices: of_message(grammar, message, is_verbatim) }
@@ -437,6 +461,7 @@ internal fn Script.of(grammar: Grammar, message: Str, is_verbatim: fn(Str) -> Bo
 
 pub Script is Answerer {
   spec fn answers(self) -> [Answer] { @given }
+  spec fn settings(self) -> [Setting] { @heard }
 
   inline fn answer(edit self, grammar: Grammar, question: Question) -> Size {
     choice = @choices.get(@answered) else panic("a message had too few choices")
@@ -444,6 +469,10 @@ pub Script is Answerer {
     @answered += 1
     @given = proof_only(@given + [Answer { question, option: choice }])
     choice
+  }
+
+  inline fn set_field(edit self, grammar: Grammar, field: Size, text: [u8]) {
+    @heard = proof_only(@heard + [Setting { field, text }])
   }
 }
 
@@ -455,7 +484,7 @@ pub fn Script.finish(self) {
 
 // Asks `source`, which follows the message's script, each of the message's questions.
 internal fn retell(grammar: Grammar, message: Str, edit source: any Answerer) {
-  proved require source.is_ready(grammar), source.answers().is_empty()
+  proved require source.is_ready(grammar), source.answers().is_empty(), source.settings().is_empty()
   claim if succeeds {
     source.is_ready(grammar) and source.transcript(grammar).tells(message)
   }

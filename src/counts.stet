@@ -1,6 +1,6 @@
 // How often each choice was made in the samples.
 
-import ./choices { Answer, Answerer, Question, Script, Transcript }
+import ./choices { Answer, Answerer, Question, Script, Setting, Transcript }
 import ./grammar { Grammar, Site }
 
 // How many times an option was chosen in a context.
@@ -68,12 +68,17 @@ type Counter { script: Script, seen: List<Map<(Size, Size), Int>> }
 
 Counter is Answerer {
   spec fn answers(self) -> [Answer] { @script.answers() }
+  spec fn settings(self) -> [Setting] { @script.settings() }
   spec fn is_ready(self, grammar: Grammar) -> Bool { @seen.size == grammar.sites.size }
 
   fn answer(edit self, grammar: Grammar, question: Question) -> Size {
     option = @script.answer(grammar, question)
     if not question.has_one_answer() { @seen[question.site].increment((question.context, option)) }
     option
+  }
+
+  fn set_field(edit self, grammar: Grammar, field: Size, text: [u8]) {
+    @script.set_field(grammar, field, text)
   }
 }
 

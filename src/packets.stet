@@ -2,7 +2,7 @@
 
 part packet_lemmas
 
-import ./choices { Answer, Answerer, Question, Script, Transcript }
+import ./choices { Answer, Answerer, Question, Script, Setting, Transcript }
 import ./grammar { Grammar }
 import ./model { Model, every_answer_has_a_share }
 import ./range_coder { Damaged, Decoder, Encoder, Interval }
@@ -96,6 +96,7 @@ type Writer { model: read Model, script: Script, encoder: Encoder }
 
 Writer is Answerer {
   spec fn answers(self) -> [Answer] { @script.answers() }
+  spec fn settings(self) -> [Setting] { @script.settings() }
 
   spec fn is_ready(self, grammar: Grammar) -> Bool {
     told = @script.transcript(grammar)
@@ -111,12 +112,22 @@ Writer is Answerer {
 
     option
   }
+
+  fn set_field(edit self, grammar: Grammar, field: Size, text: [u8]) {
+    @script.set_field(grammar, field, text)
+  }
 }
 
-type Reader { model: read Model, decoder: Decoder, given: ProofOnly<List<Answer>> = proof_only([]) }
+type Reader {
+  model: read Model,
+  decoder: Decoder,
+  given: ProofOnly<List<Answer>> = proof_only([]),
+  heard: ProofOnly<List<Setting>> = proof_only([]),
+}
 
 Reader is Answerer {
   spec fn answers(self) -> [Answer] { @given }
+  spec fn settings(self) -> [Setting] { @heard }
 
   spec fn is_ready(self, grammar: Grammar) -> Bool {
     @model.covers(grammar) and @decoder.interval() == interval_of(@model, @transcript(grammar))
@@ -134,6 +145,10 @@ Reader is Answerer {
       + if question.has_one_answer() { 0 } else { @decoder.next(@model.bounds(question)) }
     @given = proof_only(@given + [Answer { question, option }])
     option
+  }
+
+  fn set_field(edit self, grammar: Grammar, field: Size, text: [u8]) {
+    @heard = proof_only(@heard + [Setting { field, text }])
   }
 }
 

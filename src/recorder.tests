@@ -1,6 +1,6 @@
 // Lists the questions that a message is asked, for tests to look at.
 
-import ./choices { Answer, Answerer, Question, Script, Transcript }
+import ./choices { Answer, Answerer, Question, Script, Setting, Transcript }
 import ./grammar { Grammar }
 
 // Each question that has more than one answer, with the message's answer to it.
@@ -14,10 +14,15 @@ type Recorder { script: Script, heard: List<(Question, Size)> = [] }
 
 Recorder is Answerer {
   spec fn answers(self) -> [Answer] { @script.answers() }
+  spec fn settings(self) -> [Setting] { @script.settings() }
 
   fn answer(edit self, grammar: Grammar, question: Question) -> Size {
     option = @script.answer(grammar, question)
     if not question.has_one_answer() { @heard.push((question, option)) }
     option
+  }
+
+  fn set_field(edit self, grammar: Grammar, field: Size, text: [u8]) {
+    @script.set_field(grammar, field, text)
   }
 }

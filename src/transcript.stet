@@ -5,6 +5,9 @@ part of choices
 
 pub data Answer { question: Question, option: Size }
 
+// A field has ended, and this is its text.
+pub spec data Setting { field: Int, text: List<u8> }
+
 // The answers that a replay has had so far.
 pub spec data Transcript { grammar: Grammar, answers: List<Answer> = [] }
 
@@ -32,6 +35,9 @@ pub spec fn Transcript.tells(self, message: [u8]) -> Bool {
 }
 
 pub spec fn Transcript.message(self) -> [u8] { @progress().message }
+
+// The fields that have ended so far, in order.
+pub spec fn Transcript.settings(self) -> [Setting] { @progress().settings }
 
 pub spec fn Transcript.then(self, answer: Answer) -> Transcript {
   Transcript { grammar: @grammar, answers: @answers + [answer] }
@@ -75,6 +81,7 @@ pub proof fn one_question_is_due(told: Transcript, a: Question, b: Question) {
 spec data Progress {
   stage: Stage = :kind,
   message: List<u8> = [],
+  settings: List<Setting> = [],
   kind: Int = no_line,
   ending: Ending = :missing,
 }
@@ -89,7 +96,7 @@ spec type Stage =
   | ending
   | done
 
-spec data Place { node: Int, rounds: List<Size> = [] }
+spec data Place { node: Int, rounds: List<Size> = [], starts: List<Int> = [] }
 
 // A number whose first digits make `value`, and whose other digits are `left`.
 spec data Spelling { left: List<grammar.Digit>, value: Int, next: Place }
@@ -171,30 +178,29 @@ spec fn Progress.after(self, grammar: Grammar, option: Size) -> Progress {
 spec fn Progress.choose(self, grammar: Grammar, place: Place, option: Size) -> Progress {
   claim result.message.size >= @message.size
 
-  rounds = place.rounds
   node = grammar.nodes.get(place.node) else return self
   match node {
     :branch(branch) => {
       target = branch.targets.get(option) else return self
-      @walk(grammar, Place { node: target, rounds })
+      @walk(grammar, Place { ..place, node: target })
     }
     :names(names) => {
       name = names.list.get(option) else return self
-      @write(name).walk(grammar, Place { node: names.next, rounds })
+      @write(name).walk(grammar, Place { ..place, node: names.next })
     }
     :number(number) => {
       left = number.digits_by_width.get(option) else return self
-      @spell(grammar, Spelling { left, value: 0, next: Place { node: number.next, rounds } })
+      @spell(grammar, Spelling { left, value: 0, next: Place { ..place, node: number.next } })
     }
     :repeat(repeat) => {
-      made = rounds.last() else return self
-      outer = rounds[..rounds.size - 1]
+      made = place.rounds.last() else return self
+      outer = place.rounds[..place.rounds.size - 1]
       if option == stop_repeating {
-        return @walk(grammar, Place { node: repeat.next, rounds: outer })
+        return @walk(grammar, Place { ..place, node: repeat.next, rounds: outer })
       }
 
       now_made = Size.of(made + 1) else return self
-      @walk(grammar, Place { node: repeat.body, rounds: outer + [now_made] })
+      @walk(grammar, Place { ..place, node: repeat.body, rounds: outer + [now_made] })
     }
     :wording(_) | :start_repeat(_) | :start_field(_) | :end_field(_) | :end_of_line => self
   }
@@ -208,8 +214,18 @@ spec fn Progress.walk(self, grammar: Grammar, place: Place) -> Progress {
   node = grammar.nodes.get(place.node) else return @at(:node(place))
   match node {
     :wording(wording) => @write(wording.text).walk(grammar, Place { ..place, node: wording.next })
-    :start_repeat(start) => @walk(grammar, Place { node: start.next, rounds: place.rounds + [0] })
-    :start_field(edge) | :end_field(edge) => @walk(grammar, Place { ..place, node: edge.next })
+    :start_repeat(start) => {
+      @walk(grammar, Place { ..place, node: start.next, rounds: place.rounds + [0] })
+    }
+    :start_field(start) => {
+      @walk(grammar, Place { ..place, node: start.next, starts: place.starts + [@message.size] })
+    }
+    :end_field(end) => {
+      text = @message.slice(place.starts.last() else 0, @message.size) else []
+      outer = place.starts[..max(place.starts.size - 1, 0)]
+      @set(Setting { field: end.field, text })
+        .walk(grammar, Place { ..place, node: end.next, starts: outer })
+    }
     :end_of_line => @at(:ending)
     :branch(_) | :names(_) | :number(_) | :repeat(_) => @at(:node(place))
   }
@@ -223,10 +239,14 @@ spec fn Progress.write(self, bytes: [u8]) -> Progress {
   Progress { ..self, message: @message + bytes }
 }
 
+spec fn Progress.set(self, setting: Setting) -> Progress {
+  Progress { ..self, settings: @settings + [setting] }
+}
+
 spec fn Progress.at(self, stage: Stage) -> Progress { Progress { ..self, stage } }
 
-spec fn Progress.rounds(self) -> List<Size> {
-  if @stage is :node(place) { place.rounds } else { [] }
+spec fn Progress.place(self) -> Place {
+  if @stage is :node(place) { place } else { Place { node: 0 } }
 }
 
 proof fn a_walk_sets_the_stage(progress: Progress, grammar: Grammar, place: Place) {
