@@ -1,6 +1,6 @@
 import random { Rng }
 import ./pattern { Pattern, digits, names, number, one_of, optional, repeat, sequence, text }
-import ./src/marks { unmarked, with_marks }
+import ./src/marks { unmarked, with_fields }
 import ./src/plain_parser { random_forms, random_message }
 
 fn fuel_codec() -> Codec {
@@ -61,7 +61,7 @@ test "fields alone don't change a packet" (seed: Int) {
   forms = random_forms(edit rng).map(unmarked)
   messages = List.filled_by(12, _ => random_message(edit rng, forms))
   bare = Codec.train(Grammar.new(forms), messages[..8])
-  named = Codec.train(Grammar.new(with_marks(edit rng, forms)), messages[..8])
+  named = Codec.train(Grammar.new(with_fields(edit rng, forms)), messages[..8])
   for message in messages { expect named.encode(message) == bare.encode(message) }
 }
 

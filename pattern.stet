@@ -11,6 +11,7 @@ pub type Pattern =
   | number(NumberRange)
   | names(List<Text>)
   | field(Text, Pattern)
+  | given(Text, Pattern)
 
 // With no `max`, there's no upper limit.
 pub data Times { min: Size, max: Size? }
@@ -50,3 +51,7 @@ pub fn names(take list: List<Text>) -> Pattern { :names(list) }
 
 // The part, whose text becomes the value of the field with this name. Many places may use one name.
 pub fn field(name: Str, take part: Pattern) -> Pattern { :field(name, part) }
+
+// The part, whose choices are learned separately for each value of the field with this name. Where
+// one `given` is inside another, only the inner one applies.
+pub fn given(name: Str, take part: Pattern) -> Pattern { :given(name, part) }

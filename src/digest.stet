@@ -32,8 +32,8 @@ fn describe(pattern: Pattern, edit out: List<u8>) {
       put_header('n', [list.size], edit out)
       for name in list { describe_text(name, edit out) }
     }
-    :field(name, part) => {
-      out.push('f')
+    :field(name, part) | :given(name, part) => {
+      out.push(if pattern is :field(_, _) { 'f' } else { 'g' })
       describe_text(name, edit out)
       describe(part, edit out)
     }

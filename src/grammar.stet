@@ -6,8 +6,12 @@ import ../pattern { NumberRange, Pattern, Times }
 import ./digest
 
 // A site is a place where a choice is made, and has frequencies of its own. They depend on a
-// context, which is a number that stands for what came just before.
-pub data Site { options: Options, contexts: Size }
+// context, which is a number that stands for what came just before. If it's `given` a field, they
+// depend on that field's value too.
+pub data Site { options: Options, contexts: Size, given: FieldId? = none }
+
+// The position of a field's name in the grammar's `field_names`.
+pub type FieldId = Size
 
 // Each option needs a share of its own, and a site's shares have to add up to less than 2^32.
 pub type Options = Int where 1 <= it <= 3_000_000_000
@@ -80,8 +84,8 @@ pub data RepeatStart { times: Times, next: Size }
 // The choice between another round of `body`, which leads back here, and going on to `next`.
 pub data Repeat { site: Size, times: Times, body: Size, next: Size }
 
-// Either end of a field. `field` is the position of its name in the grammar's `field_names`.
-pub data FieldEdge { field: Size, next: Size }
+// Either end of a field.
+pub data FieldEdge { field: FieldId, next: Size }
 
 // `forms` has the first node of each form that a line can take. `field_names` is sorted.
 pub type Grammar {
@@ -107,6 +111,7 @@ pub table Mistake   | description: Str {
   bad_times         | "a repeat's minimum is above its maximum"
   repeats_nothing   | "a repeated part can be empty, so its rounds can't be counted"
   unnamed_field     | "a field's name is empty"
+  unknown_field     | "a `given` has a name that no `field` in the grammar has"
 }
 
 // `form` is the position of the form that has the mistake, counted from 0.
@@ -155,7 +160,7 @@ fn add_field_names(pattern: Pattern, edit found: Set<Text>) {
   match pattern {
     :text(_) | :number(_) | :names(_) => {}
     :sequence(parts) | :one_of(parts) => for part in parts { add_field_names(part, edit found) }
-    :repeat(part, _) => add_field_names(part, edit found)
+    :repeat(part, _) | :given(_, part) => add_field_names(part, edit found)
     :field(name, part) => {
       found.add(name)
       add_field_names(part, edit found)
@@ -163,11 +168,13 @@ fn add_field_names(pattern: Pattern, edit found: Set<Text>) {
   }
 }
 
-fn Grammar.field_named(self, name: Str) -> Size fails Mistake {
+fn Grammar.field_named(self, name: Str) -> FieldId fails Mistake {
   claim if succeeds { result < @field_names.size }
 
   if name.is_empty() { fail :unnamed_field }
-  @field_names.partition_point(other => other < name)
+  field = @field_names.partition_point(other => other < name)
+  if @field_names.get(field) != name { fail :unknown_field }
+  field
 }
 
 // Adds nodes that match the pattern and then go on to `next`, and returns the first of them.
@@ -207,7 +214,23 @@ fn Grammar.compile(edit self, pattern: Pattern, next: Size) -> Size fails Mistak
     :number(range) => @compile_number(range, next)
     :names(list) => @compile_names(list, next)
     :field(name, part) => @compile_field(name, part, next)
+    :given(name, part) => {
+      field = @field_named(name)
+      first_site = @sites.size
+      start = @compile(part, next)
+      @give_sites_from(first_site, field)
+      start
+    }
   }
+}
+
+// A site that's already given a field keeps it, since that's from an inner `given`.
+fn Grammar.give_sites_from(edit self, first: Size, field: FieldId) {
+  proved require first <= @sites.size
+  claim identical(self, Grammar { ..old self, sites: @sites })
+  claim (old @sites)[..first].is_prefix_of(@sites)
+
+  for edit site in @sites[first..] { site.given = site.given else field }
 }
 
 fn Grammar.compile_field(edit self, name: Str, part: Pattern, next: Size) -> Size fails Mistake {
@@ -353,7 +376,7 @@ fn can_be_empty(pattern: Pattern) -> Bool {
     :repeat(part, times) => times.min == 0 or can_be_empty(part)
     :number(_) => false
     :names(list) => list.any(name => name.is_empty())
-    :field(_, part) => can_be_empty(part)
+    :field(_, part) | :given(_, part) => can_be_empty(part)
   }
 }
 

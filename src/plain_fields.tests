@@ -44,6 +44,7 @@ fn Findings.follow(edit self, pattern: Pattern, line: Size, edit left: List<Size
       text = @follow(part, line, edit left)
       @fields.push(Field { line, name, text })
     }
+    :given(_, part) => text = @follow(part, line, edit left)
   }
 
   text

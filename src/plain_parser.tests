@@ -48,7 +48,7 @@ fn readings(pattern: Pattern, line: [u8], before: Reading) -> List<Reading> {
         found.push(before.then(0, [width - narrowest]).then(width, spelled))
       }
     }
-    :field(_, part) => found = readings(part, line, before)
+    :field(_, part) | :given(_, part) => found = readings(part, line, before)
   }
 
   var ends = Set<Size>()
@@ -122,7 +122,7 @@ pub fn random_match(edit rng: Rng, pattern: Pattern) -> Text {
       width = range.width else rng.between(1, "{range.high}".size)
       rng.between(range.low, range.high).zero_pad(width)
     }
-    :field(_, part) => random_match(edit rng, part)
+    :field(_, part) | :given(_, part) => random_match(edit rng, part)
   }
 }
 

@@ -1,5 +1,5 @@
 import random
-import ../pattern { Pattern, digits, field, names, number, one_of, repeat, sequence, text }
+import ../pattern { Pattern, digits, field, given, names, number, one_of, repeat, sequence, text }
 import ./model { Model }
 
 fn airports() -> Grammar { Grammar.new([names(["LHR", "JFK"])]) }
@@ -47,6 +47,11 @@ test "a model is refused by every other grammar" {
     field("x", sequence([a, a])),
     sequence([field("x", a), a]),
     sequence([a, field("x", a)]),
+    field("x", field("x", a)),
+    field("x", given("x", a)),
+    given("x", field("x", a)),
+    given("x", field("x", field("y", a))),
+    given("y", field("x", field("y", a))),
   ]
 
   grammars = patterns.map(pattern => Grammar.new([pattern]))

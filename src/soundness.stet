@@ -147,6 +147,6 @@ spec fn matches_empty(pattern: Pattern) -> Bool {
     :repeat(part, times) => times.min == 0 or matches_empty(part)
     :number(_) => false
     :names(list) => any name in list { name.size == 0 }
-    :field(_, part) => matches_empty(part)
+    :field(_, part) | :given(_, part) => matches_empty(part)
   }
 }

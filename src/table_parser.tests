@@ -37,7 +37,7 @@ fn finishes(pattern: Pattern, line: [u8], after: Finishes) -> Finishes {
       offer_all(edit best, i, finishes(alternative, line, after))
     }
     :repeat(part, times) => best = repeat_finishes(part, times, line, after)
-    :field(_, part) => best = finishes(part, line, after)
+    :field(_, part) | :given(_, part) => best = finishes(part, line, after)
   }
 
   best

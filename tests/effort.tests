@@ -184,7 +184,7 @@ fn run_lengths(pattern: Pattern, longest: Size) -> BitSet {
         latest = sums(latest, round, longest)
       }
     }
-    :field(_, part) => lengths = run_lengths(part, longest)
+    :field(_, part) | :given(_, part) => lengths = run_lengths(part, longest)
   }
 
   lengths
