@@ -1,7 +1,10 @@
 import random
 import ../pattern { names }
+import ./grammar { plain_byte_site }
+import ./marks { unmarked, with_marks }
+import ./plain_fields { findings_in }
 import ./plain_parser { random_forms, random_message }
-import ./recorder { real_choices }
+import ./recorder { all_choices, real_choices }
 
 test "the counts are of every choice in the samples, and of nothing else" (seed: Int) {
   var rng = random.new(seed)
@@ -29,4 +32,36 @@ test "many samples, and long ones, are counted in full" {
     Tally { context: 0, option: 0, count: 70_000 },
     Tally { context: 0, option: 1, count: 70_000 },
   ]
+}
+
+test "each choice is counted with the value that a plain search gives it" (seed: Int) {
+  var rng = random.new(seed)
+  bare = random_forms(edit rng).map(unmarked)
+  forms = with_marks(edit rng, bare)
+  grammar = Grammar.new(forms)
+  samples = List.filled_by(5, _ => random_message(edit rng, forms))
+
+  var made = Map<(Size, List<u8>, Size, Size), Int>(), counted = copy made
+  for sample in samples {
+    in_forms = all_choices(grammar, sample).filter(((asked, _)) => asked.site > plain_byte_site)
+    values = findings_in(forms, sample).values
+    expect values.size == in_forms.size
+    for i, (question, option) in in_forms {
+      if values[i] is some(value) and not question.has_one_answer() {
+        made.increment((question.site, copy value.bytes, question.context, option))
+      }
+    }
+  }
+
+  counts = Counts.of(grammar, samples)
+  for site, tallies in counts.by_value {
+    contexts = grammar.sites[site].contexts
+    for Tally { context, option, count } in tallies {
+      counted[(site, counts.values[context / contexts], context % contexts, option)] = count
+    }
+  }
+
+  expect counted == made
+  expect counts.by_site == Counts.of(Grammar.new(bare), samples).by_site
+  expect counts == Counts.of(grammar, samples.reversed())
 }

@@ -138,6 +138,8 @@ pub fn Grammar.new(forms: [Pattern]) -> Grammar fails GrammarError {
   grammar
 }
 
+internal fn Grammar.has_givens(self) -> Bool { @sites.any(site => site.given is not none) }
+
 // A kind's context is the kind before it, an ending's is its line's kind and the ending before it,
 // and a plain byte's is the two bytes before it.
 fn message_sites(kinds: Options) -> List<Site> {

@@ -19,8 +19,16 @@ fn forged_tallies(edit rng: Rng, site: Site) -> List<Tally> {
   tallies
 }
 
-fn forged_model(edit rng: Rng, grammar: Grammar) -> Model {
-  forged = Counts { by_site: grammar.sites.map(site => forged_tallies(edit rng, site)) }
+// The values are those of the message, so that it meets the counts that are forged for them.
+fn forged_model(edit rng: Rng, grammar: Grammar, message: Str) -> Model {
+  var forged = Counts.of(grammar, [message])
+  for i, site in grammar.sites {
+    forged.by_site[i] = forged_tallies(edit rng, site)
+    if site.given is none { continue }
+    contexts = site.contexts * forged.values.size
+    forged.by_value[i] = forged_tallies(edit rng, Site { ..site, contexts })
+  }
+
   Model.new(grammar, saved.read(grammar, saved.write(grammar, forged)))
 }
 
@@ -29,7 +37,7 @@ test "long messages are written and come back, even with a forged model" (seed: 
   var rng = random.new(seed)
   forms = random_forms(edit rng)
   grammar = Grammar.new(forms)
-  model = forged_model(edit rng, grammar)
   message = List.filled_by(30, _ => random_message(edit rng, forms)).join("")
+  model = forged_model(edit rng, grammar, message)
   expect read(grammar, model, write(grammar, model, message), message.size) == message.bytes
 }

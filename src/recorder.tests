@@ -5,6 +5,10 @@ import ./grammar { Grammar }
 
 // Each question that has more than one answer, with the message's answer to it.
 pub fn real_choices(grammar: Grammar, message: Str) -> List<(Question, Size)> {
+  all_choices(grammar, message).filter(((question, _)) => not question.has_one_answer())
+}
+
+pub fn all_choices(grammar: Grammar, message: Str) -> List<(Question, Size)> {
   var recorder = Recorder { script: Script.of(grammar, message, _ => false) }
   choices.retell(grammar, message, edit recorder)
   recorder.heard
@@ -18,7 +22,7 @@ Recorder is Answerer {
 
   fn answer(edit self, grammar: Grammar, question: Question) -> Size {
     option = @script.answer(grammar, question)
-    if not question.has_one_answer() { @heard.push((question, option)) }
+    @heard.push((question, option))
     option
   }
 

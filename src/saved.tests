@@ -4,10 +4,14 @@ import ./model { Model }
 
 fn airports() -> Grammar { Grammar.new([names(["LHR", "JFK"])]) }
 
+fn routes() -> Grammar {
+  Grammar.new([given("stop", field("stop", names(["LHR", "JFK"])))])
+}
+
 fn with_checksum(contents: [u8]) -> List<u8> { contents + crc.crc32(0, contents).le_bytes() }
 
 test "counts come back, and any damage is noticed" {
-  grammar = airports()
+  grammar = if each(true, false) { airports() } else { routes() }
   counts = Counts.of(grammar, ["LHR\nJFK", "LHR", "LGW"])
   saved = write(grammar, counts)
   expect read(grammar, saved) == counts
@@ -116,4 +120,29 @@ test "impossible counts are refused even with a good checksum" {
   expect read(grammar, forged([[0, 0, 1 << 55], [0, 1, 1 << 55], [0, 2, 1]])) fails :damaged
   expect read(grammar, forged([], [0])) fails :damaged
   expect read(grammar, with_checksum(magic)) fails :damaged
+}
+
+// A model of `routes` with a good checksum, which has one tally by value, at this site.
+fn forged_values(values: [Text], site: Size, context: Size, option: Size) -> List<u8> {
+  var counts = Counts.of(routes(), [])
+  counts.values = values.map(value => copy value.bytes)
+  counts.by_value[site] = [Tally { context, option, count: 1 }]
+  write(routes(), counts)
+}
+
+test "impossible values, or counts for them, are refused even with a good checksum" {
+  grammar = routes()
+  stop = grammar.sites.size - 1
+  expect read(grammar, forged_values(["", "LHR"], stop, 1, 1)) succeeds
+  expect read(grammar, forged_values(["LHR", ""], stop, 1, 1)) fails :damaged
+  expect read(grammar, forged_values(["LHR", "LHR"], stop, 1, 1)) fails :damaged
+  expect read(grammar, forged_values(["", "LHR"], stop, 2, 1)) fails :damaged
+  expect read(grammar, forged_values(["", "LHR"], stop, 1, 2)) fails :damaged
+  expect read(grammar, forged_values(["", "LHR"], 0, 0, 0)) fails :damaged
+
+  // A count of values that the bytes couldn't hold mustn't be believed.
+  var endless = concat([magic, grammar.digest.le_bytes()])
+  endless.grow_by(grammar.sites.size, 0)
+  leb128.put(edit endless, 1 << 50)
+  expect read(grammar, with_checksum(endless)) fails :damaged
 }
