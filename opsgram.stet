@@ -29,7 +29,7 @@ pub type LoadError = saved.LoadError
 // lost or reordered without harming the others.
 pub type Codec { grammar: Grammar, counts: Counts, model: Model }
   claim @counts.fit(@grammar) and @model.covers(@grammar)
-  claim @model == Model.new(@grammar, @counts)
+  claim identical(@model, Model.new(@grammar, @counts))
 
 pub type DecodeError = damaged | longer_than(Size)
 

@@ -5,9 +5,11 @@
 // chance runs in the minutes of a time aren't. It's all in integers, since both ends of a link have
 // to get exactly the same shares.
 
-import ./choices { Question, RecentBytes }
+part by_value
+
+import ./choices { Question, RecentBytes, Setting }
 import ./counts { Counts, Tally, max_total }
-import ./grammar { Grammar, Options, Site, plain_byte_site }
+import ./grammar { FieldId, Grammar, Options, Site, plain_byte_site }
 import ./range_coder { rises }
 
 // Odds are fractions of this.
@@ -19,10 +21,17 @@ const reserve = certain / 256
 
 // A site's tables lie end to end in `bounds`, and `table_at` has where each context's begins. The
 // one at 0 is for contexts that have none of their own.
-data SiteTables { bounds: List<u32> = [], table_at: List<Size> = [] }
+data SiteTables { options: Options, bounds: List<u32> = [], table_at: List<Size> = [] }
 
-pub type Model { sites: List<SiteTables> }
+pub type Model {
+  sites: List<SiteTables>,
+  value_ids: Map<List<u8>, Size>,
+  by_value: List<ValueCounts>,
+}
   claim plain_byte_site < @sites.size and @sites[plain_byte_site].cover(256)
+  claim every tables in @sites { tables.cover(tables.options) }
+  claim @by_value.size == @sites.size
+  claim every counts in @by_value { total_of(counts.tallies) <= max_total }
 
 // Every site has a table for every context, which gives each of its options a share.
 pub spec fn Model.covers(self, grammar: Grammar) -> Bool {
@@ -31,7 +40,9 @@ pub spec fn Model.covers(self, grammar: Grammar) -> Bool {
 }
 
 spec fn SiteTables.cover(self, options: Int) -> Bool {
-  is_table(@bounds, 0, options) and every start in @table_at { is_table(@bounds, start, options) }
+  @options == options
+    and is_table(@bounds, 0, options)
+    and every start in @table_at { is_table(@bounds, start, options) }
 }
 
 spec fn is_table(bounds: [u32], start: Int, options: Int) -> Bool {
@@ -46,8 +57,15 @@ pub fn Model.new(grammar: Grammar, counts: Counts) -> Model {
   claim never panics
   claim terminates
 
-  sites = grammar.sites
-  Model { sites: List.filled_by(sites.size, i => SiteTables.new(sites[i], counts.by_site[i])) }
+  sites =
+    List.filled_by(grammar.sites.size, i => SiteTables.new(grammar.sites[i], counts.by_site[i]))
+  by_value = List.filled_by(sites.size, i => {
+    ValueCounts.new(grammar.sites[i], sites[i], counts.by_value.get(i) else [])
+  })
+
+  var value_ids = Map<List<u8>, Size>()
+  for id, value in counts.values { value_ids[value] = id }
+  Model { sites, value_ids, by_value }
 }
 
 // What `bounds` returns, or nothing for a question that the model doesn't cover.
@@ -98,13 +116,13 @@ fn SiteTables.new(site: Site, tallies: [Tally]) -> SiteTables {
 
   even = List.filled(site.options, certain / site.options)
   totals = without_contexts(tallies, site.options)
-  overall = blend(totals, even, best_prior_weight(totals, even))
+  overall = blend(totals, even, best_prior_weight(totals, 0, tally => even[tally.option]))
 
-  var tables = SiteTables {}
+  var tables = SiteTables { options: site.options }
   tables.add(overall)
   if site.contexts == 1 { return tables }
 
-  prior_weight = best_prior_weight(tallies, overall)
+  prior_weight = best_prior_weight(tallies, 0, tally => overall[tally.option])
   for row in rows(tallies) {
     // A context that was seen once says too little to be worth a table.
     if total_count(row) == 1 { continue }
@@ -236,26 +254,29 @@ fn estimate(count: Int, total: Int, prior: Int, prior_weight: Weight) -> Int {
 
 type Weight = Int where 1 <= it <= 1 << 16
 
-// Finds the power of two with which the other samples would have predicted each one best.
-fn best_prior_weight(tallies: [Tally], prior: [Int]) -> Weight {
-  proved require can_be_blended(tallies, prior.size), are_odds(prior)
+// Finds the power of two with which the other samples would have predicted each one best, if each
+// halving costs `price`. `prior` gives the odds of a tally's option before its counts are known.
+fn best_prior_weight(tallies: [Tally], price: u32, prior: fn(Tally) -> Int) -> Weight {
+  proved require total_of(tallies) <= max_total
   claim never panics
 
   var costs = [i128(0); 17]
   for rows_done, row in rows(tallies) {
     total = total_count(row)
-    for done, Tally { option, count, .. } in row {
+    for done, tally in row {
       spec counted = rows_done * max_total + total_of(row[..done])
 
       invariant every cost in costs { 0 <= -cost <= counted * max_log }
 
+      before = prior(tally)
       for power in 0..costs.size {
-        chance = estimate(count - 1, total - 1, prior[option], 1 << power)
-        costs[power] -= i128(count) * scaled_log2(u32(chance + 1))
+        chance = estimate(tally.count - 1, total - 1, before, 1 << power)
+        costs[power] -= i128(tally.count) * scaled_log2(u32(chance + 1))
       }
     }
   }
 
+  for power in 0..costs.size { costs[power] -= power * price }
   1 << (costs.find_min_by(cost => cost) else never)
 }
 

@@ -35,14 +35,21 @@ proof fn answers_are_apart(model: Model, told: Transcript, a: Answer, b: Answer,
   spec interval = interval_of(model, told)
 
   require model.covers(told.grammar), told.allows(a), told.allows(b), a.question == b.question
-  require after_answer(interval, model, a).has(packet), after_answer(interval, model, b).has(packet)
+  require after_answer(interval, model, told, a).has(packet)
+  require after_answer(interval, model, told, b).has(packet)
 
   claim a == b
 
   if a.option != b.option {
     lower = min(a.option, b.option) - a.question.first
     higher = max(a.option, b.option) - a.question.first
-    range_coder.shares_are_apart(interval, model.shares(a.question), lower, higher, packet)
+    range_coder.shares_are_apart(
+      interval,
+      shares_of(model, told, a.question),
+      lower,
+      higher,
+      packet,
+    )
   }
 }
 
@@ -55,7 +62,8 @@ proof fn starts_have_the_packet(model: Model, start: Transcript, whole: Transcri
     Answer { question, option } = whole.answers[whole.answers.size - 1]
     before = interval_of(model, whole.earlier())
     if not question.has_one_answer() {
-      range_coder.shares_are_inside(before, model.shares(question), option - question.first, packet)
+      shares = shares_of(model, whole.earlier(), question)
+      range_coder.shares_are_inside(before, shares, option - question.first, packet)
     }
 
     starts_have_the_packet(model, start, whole.earlier(), packet)

@@ -3,9 +3,9 @@
 part packet_lemmas
 
 import ./choices { Answer, Answerer, Question, Script, Setting, Transcript }
-import ./grammar { Grammar }
-import ./model { Model, every_answer_has_a_share }
-import ./range_coder { Damaged, Decoder, Encoder, Interval }
+import ./grammar { FieldId, Grammar }
+import ./model { Model, Values, every_answer_has_a_share }
+import ./range_coder { Damaged, Decoder, Encoder, Interval, rises }
 
 // The packet is the range coding of some answers that make the message.
 pub spec fn carries(grammar: Grammar, model: Model, packet: [u8], message: [u8]) -> Bool {
@@ -41,16 +41,35 @@ spec fn interval_of(model: Model, transcript: Transcript) -> Interval {
   claim result.is_valid()
 
   last = transcript.answers.last() else return Interval {}
-  after_answer(interval_of(model, transcript.earlier()), model, last)
+  after_answer(interval_of(model, transcript.earlier()), model, transcript.earlier(), last)
 }
 
-spec fn after_answer(interval: Interval, model: Model, answer: Answer) -> Interval {
+spec fn after_answer(
+  interval: Interval,
+  model: Model,
+  told: Transcript,
+  answer: Answer,
+) -> Interval {
   Answer { question, option } = answer
   if question.has_one_answer() {
     interval
   } else {
-    interval.narrowed(model.shares(question), option - question.first)
+    interval.narrowed(shares_of(model, told, question), option - question.first)
   }
+}
+
+// A question's shares depend on nothing but the model, and the answers before it in its message.
+spec fn shares_of(model: Model, told: Transcript, question: Question) -> [u32] {
+  opaque
+
+  claim if rises(model.shares(question)) { rises(result) }
+  claim result.size == model.shares(question).size
+
+  usual = model.shares(question)
+  if not rises(usual) { return usual }
+  site = told.grammar.sites.get(question.site) else return usual
+  value = model.value_of(site.given, told.settings()) else return usual
+  model.bounds_given(question, value) else usual
 }
 
 pub fn write(grammar: Grammar, model: Model, message: Str) -> List<u8> {
@@ -92,7 +111,7 @@ pub fn read(grammar: Grammar, model: Model, packet: [u8], max_size: Size) -> Lis
   message
 }
 
-type Writer { model: read Model, script: Script, encoder: Encoder }
+type Writer { model: read Model, script: Script, encoder: Encoder, values: Values = Values.new() }
 
 Writer is Answerer {
   spec fn answers(self) -> [Answer] { @script.answers() }
@@ -100,27 +119,36 @@ Writer is Answerer {
 
   spec fn is_ready(self, grammar: Grammar) -> Bool {
     told = @script.transcript(grammar)
-    @model.covers(grammar) and @encoder.interval() == interval_of(@model, told)
+    @model.covers(grammar)
+      and @encoder.interval() == interval_of(@model, told)
+      and @values.follow(@model, @script.settings())
   }
 
   inline fn answer(edit self, grammar: Grammar, question: Question) -> Size {
     proof every_answer_has_a_share(@model, grammar, question)
     option = @script.answer(grammar, question)
-    if not question.has_one_answer() {
+    if question.has_one_answer() { return option }
+
+    if @values.of(grammar.sites[question.site].given) is some(value)
+        and @model.bounds_given(question, value) is some(bounds) {
+      @encoder.put(bounds, option - question.first)
+    } else {
       @encoder.put(@model.bounds(question), option - question.first)
     }
 
     option
   }
 
-  fn set_field(edit self, grammar: Grammar, field: Size, text: [u8]) {
+  fn set_field(edit self, grammar: Grammar, field: FieldId, text: [u8]) {
     @script.set_field(grammar, field, text)
+    @values.set(@model, field, text)
   }
 }
 
 type Reader {
   model: read Model,
   decoder: Decoder,
+  values: Values = Values.new(),
   given: ProofOnly<List<Answer>> = proof_only([]),
   heard: ProofOnly<List<Setting>> = proof_only([]),
 }
@@ -130,7 +158,9 @@ Reader is Answerer {
   spec fn settings(self) -> [Setting] { @heard }
 
   spec fn is_ready(self, grammar: Grammar) -> Bool {
-    @model.covers(grammar) and @decoder.interval() == interval_of(@model, @transcript(grammar))
+    @model.covers(grammar)
+      and @decoder.interval() == interval_of(@model, @transcript(grammar))
+      and @values.follow(@model, @heard)
   }
 
   spec fn is_stuck(self, grammar: Grammar) -> Bool {
@@ -142,12 +172,21 @@ Reader is Answerer {
 
     proof every_answer_has_a_share(@model, grammar, question)
     option = question.first
-      + if question.has_one_answer() { 0 } else { @decoder.next(@model.bounds(question)) }
+      + if question.has_one_answer() {
+        0
+      } else if @values.of(grammar.sites[question.site].given) is some(value)
+          and @model.bounds_given(question, value) is some(bounds) {
+            @decoder.next(bounds)
+          } else {
+            @decoder.next(@model.bounds(question))
+          }
+
     @given = proof_only(@given + [Answer { question, option }])
     option
   }
 
-  fn set_field(edit self, grammar: Grammar, field: Size, text: [u8]) {
+  fn set_field(edit self, grammar: Grammar, field: FieldId, text: [u8]) {
+    @values.set(@model, field, text)
     @heard = proof_only(@heard + [Setting { field, text }])
   }
 }
@@ -159,7 +198,7 @@ spec fn is_dead_end(model: Model, told: Transcript, packet: [u8]) -> Bool {
     and not told.is_complete()
     and every next: Answer {
       if told.allows(next) {
-        not after_answer(interval_of(model, told), model, next).has(packet)
+        not after_answer(interval_of(model, told), model, told, next).has(packet)
       }
     }
 }

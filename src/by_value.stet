@@ -1,0 +1,112 @@
+// The odds of a choice that's given a field, once that field has a value.
+//
+// The value's counts are blended with the odds that the choice would have without `given`. A table
+// for each value could take the values times the options in memory, so the model only keeps the
+// counts, and makes a table as the choice is coded.
+
+part of model
+
+// A site's `tallies` are as in `Counts.by_value`. Its usual odds count for `prior_weight` samples.
+data ValueCounts { contexts: Size, tallies: List<Tally>, prior_weight: Weight }
+
+// The values that a message has given its fields so far, as the model numbers them. One that the
+// samples never had is as good as none.
+pub type Values { ids: Map<FieldId, Size?> = Map() }
+
+pub spec fn Values.follow(self, model: Model, settings: [Setting]) -> Bool {
+  every field: FieldId { @of(field) == model.value_of(field, settings) }
+}
+
+// A field's value is from the one of that name that ended last.
+pub spec fn Model.value_of(self, field: FieldId?, settings: [Setting]) -> Size? {
+  decreases settings.size
+
+  last = try settings.last()
+  if (try field) == last.field { return @value_ids.get(last.text) }
+  @value_of(field, settings[..settings.size - 1])
+}
+
+pub fn Values.new() -> Values { Values {} }
+
+pub fn Values.set(edit self, model: Model, field: FieldId, text: [u8]) {
+  @ids[field] = model.value_ids.get(text)
+}
+
+pub inline fn Values.of(self, field: FieldId?) -> Size? { try @ids.get(try field) }
+
+// What `bounds` would be for a value, or none if the samples never had the value at this question.
+pub fn Model.bounds_given(self, question: Question, value: Size) -> List<u32>? {
+  proved require rises(@shares(question))
+  claim if result is some(bounds) { rises(bounds) and bounds.size == @shares(question).size }
+  claim never panics
+  claim terminates
+
+  counts = @by_value[question.site]
+  row = row_of(counts.tallies, i128(value) * counts.contexts + question.context)
+  if row.is_empty() { return none }
+
+  var bounds = blend_table(row, @sites[question.site].table(question.context), counts.prior_weight)
+  bounds.truncate(question.last + 2)
+  bounds.remove_range(0, question.first)
+  bounds
+}
+
+fn row_of(tallies: [Tally], context: i128) -> [Tally] {
+  claim total_of(result) <= total_of(tallies)
+
+  later = tallies[tallies.partition_point(tally => tally.context < context)..]
+  later[..later.find_where(tally => tally.context != context) else later.size]
+}
+
+// As `blend` and then `SiteTables.add`, but from a table, and with no division for each option.
+fn blend_table(row: [Tally], usual: [u32], prior_weight: Weight) -> List<u32> {
+  proved require total_of(row) <= max_total, rises(usual), Options.of(usual.size - 1) is not none
+  claim rises(result) and result.size == usual.size
+  claim never panics
+
+  options = usual.size - 1
+  total = total_count(row)
+  floor = reserve / options + 1
+
+  // The usual odds share what the row leaves. `scale` has 32 bits after the point.
+  left = certain - estimate(total, total, 0, prior_weight)
+  scale = (left << 32) / usual[options]
+
+  var bounds = List.filled(usual.size, u32(0)), used = 0, counted = 0, learned = 0
+  for option, bound in usual {
+    bounds[option] = u32(((bound * scale) >> 32) + learned + option * floor)
+    if row.get(used) is some(tally) and tally.option == option {
+      used += 1
+      counted += tally.count
+      learned = estimate(counted, total, 0, prior_weight)
+    }
+  }
+
+  bounds
+}
+
+// Each halving of the prior weight has to save the samples this much, which is half a bit.
+// Otherwise a tie, or two samples that agree by chance, would have every value trusted.
+const price_of_trust = 1 << (log_fraction_bits - 1)
+
+fn ValueCounts.new(site: Site, usual: SiteTables, tallies: [Tally]) -> ValueCounts {
+  proved require usual.cover(site.options), can_be_blended(tallies, site.options)
+  proved require tallies.is_empty() or site.contexts > 0
+  claim result.tallies == tallies
+  claim never panics
+
+  prior_weight = best_prior_weight(tallies, price_of_trust, tally => {
+    bounds = usual.table(tally.context % site.contexts)
+    Int(bounds[tally.option + 1] - bounds[tally.option]) * certain / bounds[site.options]
+  })
+
+  ValueCounts { contexts: site.contexts, tallies, prior_weight }
+}
+
+fn SiteTables.table(self, context: Size) -> [u32] {
+  proved require @cover(@options)
+  claim rises(result) and result.size == @options + 1
+
+  start = @table_at.get(context) else 0
+  @bounds[start..start + @options + 1]
+}
