@@ -1,6 +1,7 @@
 import random
-import ../pattern { Pattern, digits, names, number, repeat, text }
+import ../pattern { Pattern, digits, field, given, names, number, one_of, repeat, sequence, text }
 import ./grammar { Grammar, kind_site, plain_byte_site }
+import ./packets
 import ./recorder { real_choices }
 
 // The mean bits that the lines' own choices cost, after learning from the samples.
@@ -90,4 +91,80 @@ test "the largest counts that can be loaded leave every option a share" {
   model = Model.new(grammar, Counts { by_site: [tallies, [], [], [], []] })
   bounds = model.bounds(Question { site: kind_site, context: each(0, 1), last: 3 })
   expect every i in 0..4 { bounds[i] < bounds[i + 1] }
+}
+
+// As `mean_bits`, but measured on one long packet, so that its choices are given their values.
+fn sent_bits(pattern: Pattern, samples: [Text], lines: [Text]) -> F64 {
+  grammar = Grammar.new([pattern])
+  model = Model.new(grammar, Counts.of(grammar, [samples.join("\n")]))
+  sent = lines.repeat(1000 / lines.size)
+  F64(8 * packets.write(grammar, model, sent.join("\n")).size) / F64(sent.size)
+}
+
+fn keyed(part: Pattern) -> Pattern { sequence([field("key", digits(3, 0, 999)), text(" "), part]) }
+
+test "every kind of choice is learned for each value" {
+  (part, a, b) = each(
+    (one_of([text("A"), text("B")]), "A", "B"),
+    (names(["A", "B"]), "A", "B"),
+    (repeat(text("A")), "AA", "AAAAA"),
+    (number(0, 999), "17", "017"),
+    (number(0, 999), "170", "171"),
+  )
+
+  // The key costs a bit, and without `given` the part costs another.
+  lines: List<Text> = ["000 {a}", "001 {b}"]
+  expect sent_bits(keyed(given("key", part)), lines.repeat(200), lines) < 1.1
+  expect sent_bits(keyed(part), lines.repeat(200), lines) > 2.0
+}
+
+test "a value that was seen once is trusted if the others kept to their choices" {
+  part = digits(1, 0, 9)
+  samples = List.filled_by(101, i => "{(i / 10).zero_pad(3)} {i / 10 % 10}")
+  expect sent_bits(keyed(given("key", part)), samples, samples[100..])
+    < sent_bits(keyed(part), samples, samples[100..]) - 2.0
+}
+
+test "one chance agreement doesn't get every value trusted" {
+  part = digits(1, 0, 9)
+  samples = List.filled_by(101, i => "{(i % 100).zero_pad(3)} {i % 10}")
+  lines = List.filled_by(1000, i => "{(i / 10).zero_pad(3)} {i % 10}")
+  expect sent_bits(keyed(given("key", part)), samples, lines)
+    < sent_bits(keyed(part), samples, lines) + 0.01
+}
+
+test "a value that the samples only had elsewhere costs what no given would" {
+  part = digits(1, 0, 9)
+  samples = List.filled_by(100, i => if i % 3 == 0 { "002 -" } else { "00{i % 2} {i % 2}" })
+  expect sent_bits(keyed(one_of([text("-"), given("key", part)])), samples, ["002 1"])
+    == sent_bits(keyed(one_of([text("-"), part])), samples, ["002 1"])
+}
+
+fn random_row(edit rng: random.Rng, options: Size) -> List<Tally> {
+  var row = List<Tally>()
+  largest = 1 << rng.below(50)
+  for option in 0..options {
+    if rng.chance(0.3) {
+      row.push(Tally { context: 0, option, count: 1 + rng.below(largest) })
+    }
+  }
+
+  row
+}
+
+test "a value's table blends its counts with the usual odds, and starves no option" (seed: Int) {
+  var rng = random.new(seed)
+  options = rng.between(2, 60)
+  usual = SiteTables.new(Site { options, contexts: 1 }, random_row(edit rng, options)).bounds
+  row = random_row(edit rng, options)
+  weight = 1 << rng.below(17)
+  bounds = blend_table(row, usual, weight)
+  for option in 0..options {
+    count = row.first_where(tally => tally.option == option)?.count else 0
+    prior = F64(usual[option + 1] - usual[option]) / F64(usual[options])
+    blended = (F64(count) + prior * F64(weight)) / F64(row.sum(tally => tally.count) + weight)
+    chance = F64(bounds[option + 1] - bounds[option]) / F64(bounds[options])
+    expect (chance - (256.0 * blended + 1.0 / F64(options)) / 257.0).abs() < 0.000_001
+    expect -chance.log2() < F64(options).log2() + 8.01
+  }
 }
