@@ -18,11 +18,11 @@ pub spec fn Values.follow(self, model: Model, settings: [Setting]) -> Bool {
 }
 
 // A field's value is from the one of that name that ended last.
-pub spec fn Model.value_of(self, field: FieldId?, settings: [Setting]) -> Size? {
+pub spec fn Model.value_of(self, field: FieldId, settings: [Setting]) -> Size? {
   decreases settings.size
 
   last = try settings.last()
-  if (try field) == last.field { return @value_ids.get(last.text) }
+  if field == last.field { return @value_ids.get(last.text) }
   @value_of(field, settings[..settings.size - 1])
 }
 
@@ -32,7 +32,22 @@ pub fn Values.set(edit self, model: Model, field: FieldId, text: [u8]) {
   @ids[field] = model.value_ids.get(text)
 }
 
-pub inline fn Values.of(self, field: FieldId?) -> Size? { try @ids.get(try field) }
+fn Values.of(self, field: FieldId) -> Size? { try @ids.get(field) }
+
+// The bounds for the value that a question is given, or none if the model's usual ones apply.
+pub inline fn Values.bounds(
+  self,
+  model: Model,
+  grammar: Grammar,
+  question: Question,
+) -> List<u32>? {
+  proved require question.fits(grammar), rises(model.shares(question))
+
+  // This is all that a grammar without fields pays for them.
+  if @ids.is_empty() { return none }
+  field = try grammar.sites[question.site].given
+  model.bounds_given(question, try @of(field))
+}
 
 // What `bounds` would be for a value, or none if the samples never had the value at this question.
 pub fn Model.bounds_given(self, question: Question, value: Size) -> List<u32>? {

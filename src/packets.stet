@@ -67,8 +67,8 @@ spec fn shares_of(model: Model, told: Transcript, question: Question) -> [u32] {
 
   usual = model.shares(question)
   if not rises(usual) { return usual }
-  site = told.grammar.sites.get(question.site) else return usual
-  value = model.value_of(site.given, told.settings()) else return usual
+  field = told.grammar.sites.get(question.site)?.given else return usual
+  value = model.value_of(field, told.settings()) else return usual
   model.bounds_given(question, value) else usual
 }
 
@@ -129,8 +129,7 @@ Writer is Answerer {
     option = @script.answer(grammar, question)
     if question.has_one_answer() { return option }
 
-    if @values.of(grammar.sites[question.site].given) is some(value)
-        and @model.bounds_given(question, value) is some(bounds) {
+    if @values.bounds(@model, grammar, question) is some(bounds) {
       @encoder.put(bounds, option - question.first)
     } else {
       @encoder.put(@model.bounds(question), option - question.first)
@@ -174,12 +173,11 @@ Reader is Answerer {
     option = question.first
       + if question.has_one_answer() {
         0
-      } else if @values.of(grammar.sites[question.site].given) is some(value)
-          and @model.bounds_given(question, value) is some(bounds) {
-            @decoder.next(bounds)
-          } else {
-            @decoder.next(@model.bounds(question))
-          }
+      } else if @values.bounds(@model, grammar, question) is some(bounds) {
+        @decoder.next(bounds)
+      } else {
+        @decoder.next(@model.bounds(question))
+      }
 
     @given = proof_only(@given + [Answer { question, option }])
     option
