@@ -2,7 +2,7 @@
 
 import opsgram { Codec, Grammar }
 import tasks
-import opsgram/pattern { Pattern, names, one_of, repeat, sequence, text }
+import opsgram/pattern { Pattern, field, given, names, one_of, repeat, sequence, text }
 
 fn measure(title: Str, form: Pattern, line: Str, parses: Bool, cpu: Duration = 1s) {
   codec = Codec.train(Grammar.new([form]), [])
@@ -11,6 +11,19 @@ fn measure(title: Str, form: Pattern, line: Str, parses: Bool, cpu: Duration = 1
   taken = tasks.isolated(limits: limits, () => codec.classify(line)[0].form)
   Console.print("{title}: {Clock.monotonic() - started}")
   if (taken is not none) != parses { panic("a line took the wrong form") }
+}
+
+// The calls that follow a line's fields, each of which has the limits to itself.
+fn measure_marked(title: Str, form: Pattern, line: Text, fields: Size) {
+  limits = tasks.Limits { cpu: :total(1s), memory: 256 << 20 }
+  grammar = Grammar.new([form])
+  started = Clock.monotonic()
+  codec = tasks.isolated(limits: limits, () => Codec.train(grammar, [line]))
+  packet = tasks.isolated(limits: limits, () => codec.encode(line))
+  found = tasks.isolated(limits: limits, () => codec.fields(line))
+  Console.print("{title}, trained, encoded and listed: {Clock.monotonic() - started}")
+  if found.size != fields { panic("a line had the wrong number of fields") }
+  if codec.decode(packet) != line { panic("a line didn't come back") }
 }
 
 fn run_of_as(count: Size) -> Text { "A".repeat(count) }
@@ -40,4 +53,18 @@ fn main() {
   round = sequence(List.filled(97, runs) + [text("A")])
   measure("names of every length", repeat(round, 250, 250), run_of_as(250), parses: true)
   measure("the same with a typo", repeat(round, 1), run_of_as(249) + "!", parses: false)
+
+  var fields = text("A")
+  for _ in 0..48 { fields = field("x", repeat(fields, 1, 249)) }
+  nested = given("x", repeat(fields, 250, 250))
+  measure_marked("48 fields deep", nested, run_of_as(250), fields: 48 * 250)
+
+  named_round = sequence(List.filled(47, field("x", runs)) + [text("A")])
+  in_a_row = given("x", repeat(named_round, 250, 250))
+  measure_marked("47 fields in a row", in_a_row, run_of_as(250), fields: 47 * 250)
+  measure_marked("the same with a typo", in_a_row, run_of_as(249) + "!", fields: 0)
+
+  // A long value mustn't be looked up again for each choice.
+  long = sequence([field("x", repeat(text("A"))), given("x", repeat(text("B")))])
+  measure_marked("a long value", long, run_of_as(200_000) + "B".repeat(200_000), fields: 1)
 }

@@ -54,6 +54,6 @@ fn mistype(edit text: Text, edit rng: Rng) {
   text.replace_range(at, at + 1, "{Char('A' + u8(rng.below(26)))}")
 }
 
-fn clock(minutes: Int) -> Text {
+pub fn clock(minutes: Int) -> Text {
   "{(minutes / 60 % 24).zero_pad(2)}{(minutes % 60).zero_pad(2)}"
 }

@@ -4,7 +4,9 @@ import bitset { BitSet }
 import opsgram { Codec, Grammar }
 import random { Rng }
 import tasks
-import opsgram/pattern { Pattern, names, number, one_of, optional, repeat, sequence, text }
+import opsgram/pattern {
+  Pattern, field, given, names, number, one_of, optional, repeat, sequence, text,
+}
 
 // Each line here needs less than a tenth of these.
 const limits = tasks.Limits { cpu: :total(5s), memory: 256 << 20 }
@@ -50,8 +52,8 @@ test "a stray byte rules out a pattern quickly, whatever its limits" (seed: Int)
   expect form_within_limits(one_of([nest, repeat(names(["1", "!"]), 1, 300)]), line) == 0
 }
 
-// Trains, classifies, encodes and decodes within the limits, with no samples and with the message
-// as the only one.
+// Trains, classifies, lists fields, encodes and decodes within the limits, with no samples and with
+// the message as the only one.
 fn expect_forms(forms: [Pattern], message: Str, expected: [Size?], cpu: Duration = 1s) {
   grammar = Grammar.new(forms)
   promised = tasks.Limits { cpu: :total(cpu), memory: 256 << 20 }
@@ -59,6 +61,8 @@ fn expect_forms(forms: [Pattern], message: Str, expected: [Size?], cpu: Duration
   for codec in [Codec.train(grammar, []), trained] {
     taken = tasks.isolated(limits: promised, () => codec.classify(message).map(line => line.form))
     expect taken == expected
+    found = tasks.isolated(limits: promised, () => codec.fields(message))
+    expect found.all(one => expected[one.line] is not none)
     packet = tasks.isolated(limits: promised, () => codec.encode(message))
     expect codec.decode(packet) == message
   }
@@ -116,6 +120,22 @@ test "a repeat can need thousands of rounds" {
   forms = [repeat(repeat(text("A"), 1), 4000)]
   expect_forms(forms, run_of_as(4000), [0], cpu: 5s)
   expect_forms(forms, run_of_as(3999), [none], cpu: 5s)
+}
+
+fn marked(part: Pattern) -> Pattern { given("x", field("x", part)) }
+
+test "hard lines stay within the limits with a field and a given at each level" {
+  var nest = text("A")
+  for _ in 0..6 {
+    nest = marked(repeat(one_of([marked(text("A")), nest]), 1, 30))
+  }
+
+  forms = [then_one_or_two_bs(nest), sequence([nest, repeat(text("A"), 50, 60)])]
+  expect_forms(forms, "{run_of_as(247)}BBB\n{run_of_as(250)}", [none, 1])
+
+  rounds = [marked(repeat(marked(repeat(marked(text("A")), 1)), 4000))]
+  expect_forms(rounds, run_of_as(4000), [0], cpu: 5s)
+  expect_forms(rounds, run_of_as(3999), [none], cpu: 5s)
 }
 
 test "names that start with each other don't stall a short line" {
