@@ -3,6 +3,7 @@
 import codec
 import opsgram { Codec }
 import ./airline
+import ./schedule { Schedule }
 import ./traffic
 
 const examples: List<Text> = [
@@ -25,5 +26,32 @@ fn main() {
     for line in outstation.classify(received) {
       Console.print("  {if line.form is none { "plain " } else { "parsed" }}  {line.text}")
     }
+  }
+
+  show_schedule()
+}
+
+const timetable = Schedule { flights: 300, airports: 100 }
+
+fn scheduled_codec(is_marked: Bool) -> Codec {
+  Codec.train(timetable.grammar(is_marked), timetable.messages(1, 50 * timetable.flights))
+}
+
+fn mean_size(sender: Codec) -> F64 {
+  messages = timetable.messages(2, 10 * timetable.flights)
+  F64(messages.sum(message => sender.encode(message).size)) / F64(messages.size)
+}
+
+// With `field` and `given`, a flight's usual airports and times cost next to nothing.
+fn show_schedule() {
+  marked = scheduled_codec(is_marked: true)
+  before = mean_size(scheduled_codec(is_marked: false))
+  after = mean_size(marked)
+  saving = 100.0 * (1.0 - after / before)
+  Console.print("\nWith {timetable.flights} flights, a message takes {before.to_fixed(2)} bytes.")
+  Console.print("Given its flight, it takes {after.to_fixed(2)}, or {saving.to_fixed(0)}% less.")
+
+  for found in marked.fields("BA17 A19\nAD0626 EA0743 A22") {
+    Console.print("  line {found.line} sets {found.name} to {found.text}")
   }
 }

@@ -19,3 +19,8 @@ test "the wire format doesn't change" {
   packets = examples.map(message => codec.hex(trained.encode(message)))
   expect packets == ["099efdc03510", "5c6009", "b557b704c0488c2bcc"]
 }
+
+test "on a schedule, a flight's number saves about two thirds of its message" {
+  expect mean_size(scheduled_codec(is_marked: false)) >= 5.95
+  expect mean_size(scheduled_codec(is_marked: true)) < 2.05
+}
