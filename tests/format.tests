@@ -1,11 +1,13 @@
-// The two ends of a link may run different builds. The first build of format OPG1 wrote every byte
-// here, so don't regenerate them. If they have to change, so must the version in a saved model.
+// The two ends of a link may run different builds. The first build that had their patterns wrote
+// these bytes, so don't regenerate them. If they have to change, so must a saved model's version.
 
 import codec { from_hex, hex }
 import opsgram { Codec, Grammar }
-import opsgram/pattern { digits, names, number, one_of, optional, repeat, sequence, text }
+import opsgram/pattern {
+  digits, field, given, names, number, one_of, optional, repeat, sequence, text,
+}
 
-// This has every kind of pattern.
+// This has every kind of pattern but `field` and `given`.
 fn grammar() -> Grammar {
   Grammar.new([
     sequence([text("DEP "), names(["LHR", "JFK", "SIN"]), optional(text(" LATE"))]),
@@ -61,5 +63,35 @@ test "an earlier build's packets are read, and are what this build would send" {
       expect hex(current.encode(message)) == packet
       expect current.decode(from_hex(packet) else panic("it's all hex")) == message
     }
+  }
+}
+
+const marked_model: Text = "4f50473115676dd902000228020328020601280a002800000001000714010007140100"
+  + "0014020000140001140100041402010514010614010001280200001400012802000028000114020100140101140202"
+  + "303701370000000000000000000100041402010614e907051402000114e8070114030000140001140101140300001400011401001402010014410114275f3678"
+
+test "a model and packets with fields and givens don't change either" {
+  marked = Grammar.new([
+    sequence([text("BA"), field("flight", number(1, 99))]),
+    given("flight", repeat(sequence([names(["LHR", "JFK"]), number(0, 99)]), 1, 2)),
+  ])
+
+  flights: List<Text> = ["BA7\nLHR15", "BA07\nJFK4LHR16"]
+  expect hex(Codec.train(marked, flights.repeat(20)).save()) == marked_model
+
+  current = Codec.load(marked, from_hex(marked_model) else panic("it's all hex"))
+  expect current.fingerprint() == 2_016_829_223
+  packets = [
+    ("BA7\nLHR15", "0c"),
+    ("BA07\nJFK4LHR16", "c8"),
+    // Choices that are new for the value, a new value, and no value.
+    ("BA7\nJFK4LHR16", "7a2376"),
+    ("BA8\nLHR15", "7e79"),
+    ("LHR15", "fdc9"),
+  ]
+
+  for (message, packet) in packets {
+    expect hex(current.encode(message)) == packet
+    expect current.decode(from_hex(packet) else panic("it's all hex")) == message
   }
 }
