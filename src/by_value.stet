@@ -41,7 +41,7 @@ pub inline fn Values.bounds(
   grammar: Grammar,
   question: Question,
 ) -> List<u32>? {
-  proved require question.fits(grammar), rises(model.shares(question))
+  proved require model.covers(grammar), question.fits(grammar)
 
   // This is all that a grammar without fields pays for them.
   if @ids.is_empty() { return none }
@@ -51,8 +51,11 @@ pub inline fn Values.bounds(
 
 // What `bounds` would be for a value, or none if the samples never had the value at this question.
 pub fn Model.bounds_given(self, question: Question, value: Size) -> List<u32>? {
-  proved require rises(@shares(question))
-  claim if result is some(bounds) { rises(bounds) and bounds.size == @shares(question).size }
+  proved require @has_options_for(question)
+  claim if result is some(bounds) {
+    rises(bounds) and bounds.size == question.last - question.first + 2
+  }
+
   claim never panics
   claim terminates
 
@@ -64,6 +67,10 @@ pub fn Model.bounds_given(self, question: Question, value: Size) -> List<u32>? {
   bounds.truncate(question.last + 2)
   bounds.remove_range(0, question.first)
   bounds
+}
+
+pub spec fn Model.has_options_for(self, question: Question) -> Bool {
+  question.site < @sites.size and question.first <= question.last < @sites[question.site].options
 }
 
 fn row_of(tallies: [Tally], context: i128) -> [Tally] {
@@ -87,10 +94,28 @@ fn blend_table(row: [Tally], usual: [u32], prior_weight: Weight) -> List<u32> {
   left = certain - estimate(total, total, 0, prior_weight)
   scale = (left << 32) / usual[options]
 
+  spec whole = total + prior_weight
   var bounds = List.filled(usual.size, u32(0)), used = 0, counted = 0, learned = 0
   for option, bound in usual {
+    invariant bounds.size == usual.size and 0 <= used <= row.size
+    invariant counted == total_of(row[..used]) and 0 <= counted <= total
+    invariant learned == counted * certain / whole and 0 <= learned <= certain - left
+    invariant every i in 0..option {
+      bounds[i] < ((usual[option - 1] * scale) >> 32) + learned + option * floor
+    }
+
+    invariant every j in 0..option {
+      every i in 0..j { bounds[i] < bounds[j] }
+    }
+
+    prove 0 <= bound * scale <= usual[options] * scale <= left << 32
+    prove if option > 0 { usual[option - 1] * scale <= bound * scale }
+    prove 0 <= option * floor <= options * floor <= reserve + options
     bounds[option] = u32(((bound * scale) >> 32) + learned + option * floor)
     if row.get(used) is some(tally) and tally.option == option {
+      prove counted + tally.count == total_of(row[..used + 1]) <= total
+      proof shares_grow(counted, counted + tally.count, whole)
+      proof shares_grow(counted + tally.count, total, whole)
       used += 1
       counted += tally.count
       learned = estimate(counted, total, 0, prior_weight)
@@ -98,6 +123,11 @@ fn blend_table(row: [Tally], usual: [u32], prior_weight: Weight) -> List<u32> {
   }
 
   bounds
+}
+
+proof fn shares_grow(less: Int, more: Int, whole: Int) {
+  require 0 <= less <= more, whole > 0
+  claim less * certain / whole <= more * certain / whole
 }
 
 // Each halving of the prior weight has to save the samples this much, which is half a bit.
@@ -110,12 +140,20 @@ fn ValueCounts.new(site: Site, usual: SiteTables, tallies: [Tally]) -> ValueCoun
   claim result.tallies == tallies
   claim never panics
 
-  prior_weight = best_prior_weight(tallies, price_of_trust, tally => {
-    bounds = usual.table(tally.context % site.contexts)
-    Int(bounds[tally.option + 1] - bounds[tally.option]) * certain / bounds[site.options]
-  })
-
+  priors = tallies.map(tally => usual.chance(tally.context % site.contexts, tally.option))
+  prior_weight = best_prior_weight(tallies, priors, price_of_trust)
   ValueCounts { contexts: site.contexts, tallies, prior_weight }
+}
+
+fn SiteTables.chance(self, context: Size, option: Size) -> Int {
+  proved require @cover(@options), option < @options
+  claim 0 <= result <= certain
+  claim never panics
+
+  bounds = @table(context)
+  share = Int(bounds[option + 1] - bounds[option])
+  prove 0 < share <= bounds[@options]
+  share * certain / bounds[@options]
 }
 
 fn SiteTables.table(self, context: Size) -> [u32] {

@@ -176,10 +176,7 @@ pub spec fn Answerer.transcript(self, grammar: Grammar) -> Transcript {
 
 spec fn has_reached(source: any Answerer, grammar: Grammar, progress: Progress) -> Bool {
   transcript = source.transcript(grammar)
-  source.is_ready(grammar)
-    and transcript.is_valid()
-    and transcript.progress() == progress
-    and source.settings() == progress.settings
+  source.is_ready(grammar) and transcript.is_valid() and transcript.progress() == progress
 }
 
 // The same line, once a replay has written this much and told its source of the fields so far.
@@ -204,6 +201,8 @@ internal fn replay(grammar: Grammar, max_size: Size, edit source: any Answerer) 
     source.is_ready(grammar) and source.transcript(grammar).tells(result)
   }
 
+  claim if succeeds { source.settings() == source.transcript(grammar).settings() }
+
   claim if fails TooLong(_) {
     has_outgrown(source, grammar, max_size)
   } else if fails {
@@ -212,7 +211,9 @@ internal fn replay(grammar: Grammar, max_size: Size, edit source: any Answerer) 
 
   var message = List<u8>(), kind: Size = no_line, ending = Ending.missing
   loop {
-    invariant has_reached(source, grammar, Progress { message, kind, ending })
+    spec settings = source.settings()
+
+    invariant has_reached(source, grammar, Progress { message, settings, kind, ending })
     invariant message.size <= max_size
     decreases max_size - message.size
 
@@ -248,6 +249,8 @@ fn replay_plain_line(
   spec line = (old source).transcript(grammar).progress()
 
   proved require has_reached(source, grammar, Progress { ..line, stage: :is_verbatim, message })
+  proved require source.settings() == line.settings
+  claim source.settings() == line.settings
   claim if succeeds {
     has_reached(source, grammar, Progress { ..line, stage: :ending, message })
   }
@@ -268,6 +271,8 @@ fn replay_plain_line(
       stage: :plain_byte(is_verbatim, recent),
       message,
     })
+
+    invariant source.settings() == line.settings
 
     byte =
       u8(source.answer(grammar, if is_verbatim { verbatim_byte } else { recent.next_question() }))
@@ -395,6 +400,8 @@ fn replay_number(
   proved require has_reached(source, grammar, Progress { ..start, message })
   proved require start.stage is :node(place)
     and identical(grammar.nodes.get(place.node), some(:number(number)))
+  proved require source.settings() == start.settings
+  claim source.settings() == start.settings
   claim if succeeds {
     message.size > old message.size
       and has_reached(
@@ -425,7 +432,7 @@ fn replay_number(
       places[done - 1].low <= value <= places[done - 1].high
     }
 
-    invariant message.size == old message.size + done
+    invariant message.size == old message.size + done and source.settings() == start.settings
 
     // Without this, the search for `decode`'s proof of no panics gets lost.
     prove 0 <= place.low and 0 <= value * 10 <= place.high
@@ -488,6 +495,8 @@ internal fn retell(grammar: Grammar, message: Str, edit source: any Answerer) {
   claim if succeeds {
     source.is_ready(grammar) and source.transcript(grammar).tells(message)
   }
+
+  claim if succeeds { source.settings() == source.transcript(grammar).settings() }
 
   replayed = replay(grammar, message.size, edit source) catch TooLong(_) {
     panic("a message's choices made a longer message")

@@ -116,13 +116,13 @@ fn SiteTables.new(site: Site, tallies: [Tally]) -> SiteTables {
 
   even = List.filled(site.options, certain / site.options)
   totals = without_contexts(tallies, site.options)
-  overall = blend(totals, even, best_prior_weight(totals, 0, tally => even[tally.option]))
+  overall = blend(totals, even, best_prior_weight(totals, totals.map(tally => even[tally.option])))
 
   var tables = SiteTables { options: site.options }
   tables.add(overall)
   if site.contexts == 1 { return tables }
 
-  prior_weight = best_prior_weight(tallies, 0, tally => overall[tally.option])
+  prior_weight = best_prior_weight(tallies, tallies.map(tally => overall[tally.option]))
   for row in rows(tallies) {
     // A context that was seen once says too little to be worth a table.
     if total_count(row) == 1 { continue }
@@ -188,6 +188,7 @@ fn without_contexts(tallies: [Tally], options: Options) -> List<Tally> {
 
 // The tallies of each context in turn.
 fn rows(tallies: [Tally]) -> List<[Tally]> {
+  claim result.sum(row => row.size) == tallies.size
   claim every row in result {
     row.size > 0
       and total_of(row) <= total_of(tallies)
@@ -255,25 +256,31 @@ fn estimate(count: Int, total: Int, prior: Int, prior_weight: Weight) -> Int {
 type Weight = Int where 1 <= it <= 1 << 16
 
 // Finds the power of two with which the other samples would have predicted each one best, if each
-// halving costs `price`. `prior` gives the odds of a tally's option before its counts are known.
-fn best_prior_weight(tallies: [Tally], price: u32, prior: fn(Tally) -> Int) -> Weight {
-  proved require total_of(tallies) <= max_total
+// halving costs `price`. `priors` has the prior odds of each tally's option.
+fn best_prior_weight(tallies: [Tally], priors: [Int], price: u32 = 0) -> Weight {
+  proved require total_of(tallies) <= max_total, priors.size == tallies.size
+  proved require every prior in priors { 0 <= prior <= certain }
   claim never panics
 
-  var costs = [i128(0); 17]
-  for rows_done, row in rows(tallies) {
+  var costs = [i128(0); 17], first = 0
+  all_rows = rows(tallies)
+  for rows_done, row in all_rows {
+    invariant first == all_rows[..rows_done].sum(earlier => earlier.size)
+
     total = total_count(row)
     for done, tally in row {
       spec counted = rows_done * max_total + total_of(row[..done])
 
       invariant every cost in costs { 0 <= -cost <= counted * max_log }
 
-      before = prior(tally)
+      prior = priors[first + done]
       for power in 0..costs.size {
-        chance = estimate(tally.count - 1, total - 1, before, 1 << power)
+        chance = estimate(tally.count - 1, total - 1, prior, 1 << power)
         costs[power] -= i128(tally.count) * scaled_log2(u32(chance + 1))
       }
     }
+
+    first += row.size
   }
 
   for power in 0..costs.size { costs[power] -= power * price }

@@ -62,11 +62,11 @@ spec fn after_answer(
 spec fn shares_of(model: Model, told: Transcript, question: Question) -> [u32] {
   opaque
 
-  claim if rises(model.shares(question)) { rises(result) }
-  claim result.size == model.shares(question).size
+  claim result == model.shares(question)
+    or (rises(result) and result.size == question.last - question.first + 2)
 
   usual = model.shares(question)
-  if not rises(usual) { return usual }
+  if not model.has_options_for(question) { return usual }
   field = told.grammar.sites.get(question.site)?.given else return usual
   value = model.value_of(field, told.settings()) else return usual
   model.bounds_given(question, value) else usual
@@ -179,7 +179,11 @@ Reader is Answerer {
         @decoder.next(@model.bounds(question))
       }
 
+    spec told = @transcript(grammar)
+    prove @decoder.interval()
+      == after_answer(interval_of(@model, told), @model, told, Answer { question, option })
     @given = proof_only(@given + [Answer { question, option }])
+    prove identical(@transcript(grammar).earlier(), told)
     option
   }
 
