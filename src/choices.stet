@@ -193,6 +193,9 @@ pub spec fn has_outgrown(source: any Answerer, grammar: Grammar, max_size: Int) 
 // The message has more bytes than its caller allows.
 pub data TooLong {}
 
+// Most messages fit in this many bytes, so they needn't grow as they're built.
+const usual_message_size = 64
+
 // Builds a message by asking for each of its choices in turn.
 internal fn replay(grammar: Grammar, max_size: Size, edit source: any Answerer) -> List<u8> {
   proved require source.is_ready(grammar), source.answers().is_empty(), source.settings().is_empty()
@@ -210,6 +213,7 @@ internal fn replay(grammar: Grammar, max_size: Size, edit source: any Answerer) 
   }
 
   var message = List<u8>(), kind: Size = no_line, ending = Ending.missing
+  message.reserve(usual_message_size)
   loop {
     spec settings = source.settings()
 
