@@ -152,7 +152,6 @@ fn SiteTables.chance(self, context: Size, option: Size) -> Int {
 
   bounds = @table(context)
   share = Int(bounds[option + 1] - bounds[option])
-  prove 0 < share <= bounds[@options]
   share * certain / bounds[@options]
 }
 

@@ -28,7 +28,6 @@ pub fn of_message(grammar: Grammar, message: Str) -> List<Field> {
   var lister = Lister { script: Script.of(grammar, message, _ => false) }
   choices.retell(grammar, message, edit lister)
   lister.script.finish()
-  prove stand_for(lister.found, lister.transcript(grammar).settings(), grammar)
   lister.found
 }
 

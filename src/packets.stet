@@ -169,6 +169,7 @@ Reader is Answerer {
   inline fn answer(edit self, grammar: Grammar, question: Question) -> Size fails Damaged {
     claim never panics
 
+    // The usual bounds rise. `Values.bounds` sees to those for a value.
     proof every_answer_has_a_share(@model, grammar, question)
     option = question.first
       + if question.has_one_answer() {
@@ -180,6 +181,8 @@ Reader is Answerer {
       }
 
     spec told = @transcript(grammar)
+
+    // Without this, only the longer search proves that the reader is ready for the next question.
     prove @decoder.interval()
       == after_answer(interval_of(@model, told), @model, told, Answer { question, option })
     @given = proof_only(@given + [Answer { question, option }])
