@@ -1,16 +1,20 @@
 # Notes
 
 ## Open questions
-None.
+- Does any link add whole blocks of zeros to a packet, or drop zeros from its end? The ticket on
+  blocks has `decode` pass over "the zero bytes that follow the usual packet", but passing over any
+  number of them would break rule 5. So it takes just those that `encode` adds. With a block of 4,
+  `19 70 cf 00` is read, while `19 70 cf` and `19 70 cf 00 00 00 00 00` are `:damaged`.
 
 ## Rules that must always hold
 1. Every message comes back character for character, with its leading zeros, typing mistakes and
-   line endings.
+   line endings, whatever the block.
 2. When several alternatives parse, the earliest declared one is chosen, however hard it is to find.
    The parser never gives up, and no grammar is refused for being hard to parse.
 3. An irregular line never forces the other lines of its message into plain text.
 4. Fixed wording costs nothing, and an ordinary message takes only a few bytes.
 5. A packet that was cut short, or has bytes added to its end, is refused and never misread.
+   With a `block`, the zeros that fill it out are part of the packet.
 6. No message or packet crashes or hangs the codec.
 7. With a grammar of up to 100 patterns, a line of up to 250 bytes takes at most a second and 256 MB
    in `encode`, `train`, `classify` or `fields`, however its repeats are nested and limited. On
@@ -19,6 +23,9 @@ None.
 9. `field` and `given` change only what a message costs, and never whether or how a line parses.
    `field` alone changes no packet.
 10. No field's value passes from one message or sample to another, so each packet stands alone.
+11. A message never takes more blocks than its usual packet needs. With a `block`, its packet is the
+    usual one, and then the fewest zeros that make whole blocks.
+12. The block belongs to the link. It's no part of a codec, its saved model or its fingerprint.
 
 ## Other rules
 - The order in which forms follow each other is learned from the samples, and never enforced.
@@ -35,6 +42,8 @@ None.
 - A grammar with no forms and a codec with no samples both work. So does any choice that the samples
   never made.
 - A message is UTF-8 text, and a packet that decodes to anything else is damaged.
+- `decode` stops as soon as a message is over `max_size`, so that's `:longer_than` even if the
+  packet's filling is wrong too.
 - A field's name can be any text but the empty one, and names are compared exactly.
 - A `given` may come before its `field`, and is accepted even if no line could ever set that field.
 - A value is remembered even if only one sample had it. But a `given` is only trusted at a choice as
