@@ -5,6 +5,9 @@
   blocks has `decode` pass over "the zero bytes that follow the usual packet", but passing over any
   number of them would break rule 5. So it takes just those that `encode` adds. With a block of 4,
   `19 70 cf 00` is read, while `19 70 cf` and `19 70 cf 00 00 00 00 00` are `:damaged`.
+- Did that ticket's case 4 mean CR LF after both lines? It says that the usual packet has 17 bytes,
+  but as written its message has always taken 16, and rule 8 keeps it so. A block of 8 adds nothing
+  to that. With two CR LFs it takes 17, and gets the case's 7 zeros.
 
 ## Rules that must always hold
 1. Every message comes back character for character, with its leading zeros, typing mistakes and

@@ -25,6 +25,9 @@ pub type Mistake = grammars.Mistake
 pub type Field = fields.Field
 pub type LoadError = saved.LoadError
 
+// The bytes in each block of a link that carries only whole ones, from 1 to 256.
+pub type Block = range_coder.Block
+
 // A grammar and the frequencies of its choices. Using a codec never changes it, so packets can be
 // lost or reordered without harming the others.
 pub type Codec { grammar: Grammar, counts: Counts, model: Model }
@@ -76,8 +79,9 @@ pub spec fn Codec.carries(self, packet: [u8], message: [u8]) -> Bool {
   packets.carries(@grammar, @model, packet, message)
 }
 
-// Makes a packet of any text. Lines that don't parse travel as plain text.
-pub fn Codec.encode(self, message: Str) -> List<u8> {
+// Makes a packet of any text. Lines that don't parse travel as plain text. The packet ends with the
+// fewest zeros that make it a whole number of blocks.
+pub fn Codec.encode(self, message: Str, block: Block = 1) -> List<u8> {
   claim @carries(result, message)
 
   // An irregular line never forces another into plain text.
@@ -87,7 +91,7 @@ pub fn Codec.encode(self, message: Str) -> List<u8> {
   claim never panics except [Script.answer, Script.finish, choices.retell]
   claim terminates
 
-  packets.write(@grammar, @model, message)
+  range_coder.fill(packets.write(@grammar, @model, message), block)
 }
 
 // Returns the message in a packet. A packet that was cut short or added to is always refused, but

@@ -100,6 +100,16 @@ test "a packet that's cut short or added to is refused" (seed: Int, extra: u8) {
   expect codec.decode(packet + [extra]) fails :damaged
 }
 
+test "a block only adds the fewest zeros that fill it" (seed: Int, block: Block) {
+  var rng = random.new(seed)
+  forms = random_forms(edit rng)
+  codec = random_codec(edit rng, forms)
+  message = random_message(edit rng, forms)
+  var filled = codec.encode(message)
+  while filled.size % block != 0 { filled.push(0) }
+  expect codec.encode(message, block) == filled
+}
+
 test "of all the starts of any bytes, at most one is a packet" (seed: Int) {
   var rng = random.new(seed)
   forms = random_forms(edit rng)

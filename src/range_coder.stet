@@ -133,6 +133,15 @@ fn shortest_tail(low: Int, width: Int) -> Tail {
   Tail { size: 2, offset: low.round_up(min_width >> 8) - low }
 }
 
+// A link carries only whole blocks of this many bytes. On most links it's 1.
+pub type Block = Int where 1 <= it <= 256
+
+// Fills out a packet's last block with zeros, which leave its fraction as it is.
+pub inline fn fill(take packet: List<u8>, block: Block) -> List<u8> {
+  packet.grow_to(packet.size.round_up(block), 0)
+  packet
+}
+
 // No encoder wrote these bytes.
 pub data Damaged {}
 

@@ -1,0 +1,59 @@
+// Links that carry only whole blocks.
+
+import codec { hex }
+import opsgram { Block, Codec, Grammar }
+import opsgram/pattern { digits, names, number, sequence, text }
+
+// The first example in README.md.
+fn example_codec() -> Codec {
+  time = sequence([digits(2, 0, 23), digits(2, 0, 59)])
+  grammar = Grammar.new([
+    sequence([text("DEPARTED "), names(["LHR", "JFK", "SIN"]), text(" AT "), time]),
+    sequence([text("FUEL "), number(0, 99_999), text(" KG")]),
+  ])
+
+  Codec.train(grammar, [
+    "DEPARTED LHR AT 0915\nFUEL 06400 KG",
+    "DEPARTED JFK AT 1840\nFUEL 07100 KG",
+  ])
+}
+
+const departure = "DEPARTED LHR AT 0705\nFUEL 05200 KG"
+
+// The message's packet, in hex.
+fn sent(message: Str, block: Block) -> Text { hex(example_codec().encode(message, block)) }
+
+test "zeros fill out a packet's last block" {
+  expect hex(example_codec().encode(departure)) == "1970cf"
+  for block in [1, 3] { expect sent(departure, block) == "1970cf" }
+  for block in [2, 4] { expect sent(departure, block) == "1970cf00" }
+  expect sent(departure, 8) == "1970cf0000000000"
+  expect sent(departure, 256) == "1970cf" + "00".repeat(253)
+}
+
+test "a packet that's already whole blocks gets no zeros" {
+  expect sent("DEPARTED SIN AT 2359\nFUEL 05250 KG", 4) == "d9792c9b"
+  expect sent("DEPARTED SIN AT 2359\nFUEL 98765 KG", 4) == "d97f80b6dd000000"
+}
+
+test "the empty message's own zero is filled out like any other byte" {
+  expect hex(example_codec().encode("")) == "00"
+  expect sent("", 4) == "00000000"
+}
+
+// The last build without blocks wrote both of these usual packets.
+test "a packet with a plain line is filled out like any other" {
+  mixed_endings = "DEPARTED LHR AT 0705\nSI DEICING\r\nFUEL 05200 KG"
+  sixteen_bytes = "196b70a58872183e21f9f671ee5058f9"
+  expect hex(example_codec().encode(mixed_endings)) == sixteen_bytes
+  expect sent(mixed_endings, 8) == sixteen_bytes
+
+  same_endings = "DEPARTED LHR AT 0705\r\nSI DEICING\r\nFUEL 05200 KG"
+  seventeen_bytes = "1973643416ce298899129004b7c619d63b"
+  expect hex(example_codec().encode(same_endings)) == seventeen_bytes
+  expect sent(same_endings, 8) == seventeen_bytes + "00".repeat(7)
+}
+
+test "a block has from 1 to 256 bytes" {
+  expect [-1, 0, 1, 256, 257].map(size => Block.of(size)) == [none, none, 1, 256, none]
+}
