@@ -96,8 +96,13 @@ pub fn Codec.encode(self, message: Str, block: Block = 1) -> List<u8> {
 
 // Returns the message in a packet. A packet that was cut short or added to is always refused, but
 // there's no checksum. A small packet can hold a long message, so give a limit for untrusted input.
-pub fn Codec.decode(self, packet: [u8], max_size: Size = system.default_decode_limit) -> Text
-    fails DecodeError {
+// `block` is the one that `encode` was given, and the zeros that it added are part of the packet.
+pub fn Codec.decode(
+  self,
+  packet: [u8],
+  max_size: Size = system.default_decode_limit,
+  block: Block = 1,
+) -> Text fails DecodeError {
   claim if succeeds { result.size <= max_size }
 
   // It accepts the packets that carry a message within the limit, and no others.
@@ -111,7 +116,7 @@ pub fn Codec.decode(self, packet: [u8], max_size: Size = system.default_decode_l
   claim never panics
   claim terminates
 
-  message = packets.read(@grammar, @model, packet, max_size) catch error {
+  message = packets.read(@grammar, @model, packet, max_size, block) catch error {
     match error {
       Damaged(_) => fail :damaged
       TooLong(_) => fail :longer_than(max_size)

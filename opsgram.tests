@@ -110,6 +110,23 @@ test "a block only adds the fewest zeros that fill it" (seed: Int, block: Block)
   expect codec.encode(message, block) == filled
 }
 
+test "a filled packet comes back, but not if it's cut short or added to" (seed: Int, block: Block) {
+  var rng = random.new(seed)
+  forms = random_forms(edit rng)
+  codec = random_codec(edit rng, forms)
+  message = random_message(edit rng, forms)
+  packet = codec.encode(message, block)
+  expect codec.decode(packet, message.size, block) == message
+
+  for size in 0..packet.size {
+    expect codec.decode(packet[..size], block: block) fails :damaged
+  }
+
+  for added in [[0], List.filled(block, u8(0)), rng.bytes(block)] {
+    expect codec.decode(packet + added, block: block) fails :damaged
+  }
+}
+
 test "of all the starts of any bytes, at most one is a packet" (seed: Int) {
   var rng = random.new(seed)
   forms = random_forms(edit rng)

@@ -20,6 +20,19 @@ test "the wire format doesn't change" {
   expect packets == ["099efdc03510", "5c6009", "b557b704c0488c2bcc"]
 }
 
+test "one codec serves links with different blocks, and wastes none" {
+  sender = scheduled_codec(is_marked: true)
+  receiver = Codec.load(timetable.grammar(is_marked: true), sender.save())
+  for message in timetable.messages(2, 2000) {
+    usual = sender.encode(message)
+    for block in [2, 4, 5, 8] {
+      packet = sender.encode(message, block)
+      expect packet.size == usual.size.ceil_div(block) * block
+      expect receiver.decode(packet, block: block) == message
+    }
+  }
+}
+
 test "on a schedule, a flight's number saves about two thirds of its message" {
   expect mean_size(scheduled_codec(is_marked: false)) >= 5.95
   expect mean_size(scheduled_codec(is_marked: true)) < 2.05

@@ -5,7 +5,7 @@ part packet_lemmas
 import ./choices { Answer, Answerer, Question, Script, Setting, Transcript }
 import ./grammar { FieldId, Grammar }
 import ./model { Model, Values, every_answer_has_a_share }
-import ./range_coder { Damaged, Decoder, Encoder, Interval, rises }
+import ./range_coder { Block, Damaged, Decoder, Encoder, Interval, rises }
 
 // The packet is the range coding of some answers that make the message.
 pub spec fn carries(grammar: Grammar, model: Model, packet: [u8], message: [u8]) -> Bool {
@@ -84,7 +84,13 @@ pub fn write(grammar: Grammar, model: Model, message: Str) -> List<u8> {
   writer.encoder.finish()
 }
 
-pub fn read(grammar: Grammar, model: Model, packet: [u8], max_size: Size) -> List<u8> {
+pub fn read(
+  grammar: Grammar,
+  model: Model,
+  packet: [u8],
+  max_size: Size,
+  block: Block,
+) -> List<u8> {
   proved require model.covers(grammar)
   claim if succeeds {
     result.size <= max_size and carries(grammar, model, packet, result)
@@ -107,7 +113,7 @@ pub fn read(grammar: Grammar, model: Model, packet: [u8], max_size: Size) -> Lis
   }
 
   proof reader.is_on_course(grammar)
-  reader.decoder.finish()
+  reader.decoder.finish(block)
   message
 }
 

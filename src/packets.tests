@@ -39,5 +39,6 @@ test "long messages are written and come back, even with a forged model" (seed: 
   grammar = Grammar.new(forms)
   message = List.filled_by(30, _ => random_message(edit rng, forms)).join("")
   model = forged_model(edit rng, grammar, message)
-  expect read(grammar, model, write(grammar, model, message), message.size) == message.bytes
+  packet = write(grammar, model, message)
+  expect read(grammar, model, packet, message.size, block: 1) == message.bytes
 }

@@ -228,14 +228,17 @@ pub inline fn Decoder.next(edit self, bounds: [u32]) -> Size {
   symbol
 }
 
-// Fails unless the packet ends just as the encoder would have ended it here.
-pub fn Decoder.finish(self) {
+// Fails unless the packet ends just as the encoder would have ended it here, and is filled out as
+// `fill` would. With more or fewer zeros, it was added to or cut short.
+pub fn Decoder.finish(self, block: Block) {
   proved require @interval().is_valid()
   claim succeeds == @interval().ends_as(@packet)
   claim never panics
 
   tail = shortest_tail(@low, @width)
-  if @packet.size != @shifted + tail.size or @offset != tail.offset { fail Damaged {} }
+  end = @shifted + tail.size
+  if @packet.size != end.round_up(block) or @offset != tail.offset { fail Damaged {} }
+  if @packet[end..].any(byte => byte != 0) { fail Damaged {} }
 }
 
 fn Decoder.shift(edit self) {

@@ -11,7 +11,7 @@ fn encode(steps: [Step]) -> List<u8> {
 fn decode(packet: [u8], steps: [Step]) -> List<Size> {
   var decoder = Decoder.new(packet), symbols = List<Size>()
   for step in steps { symbols.push(decoder.next(step.bounds)) }
-  decoder.finish()
+  decoder.finish(block: 1)
   symbols
 }
 

@@ -1,6 +1,6 @@
 // Links that carry only whole blocks.
 
-import codec { hex }
+import codec { from_hex, hex }
 import opsgram { Block, Codec, Grammar }
 import opsgram/pattern { digits, names, number, sequence, text }
 
@@ -20,8 +20,16 @@ fn example_codec() -> Codec {
 
 const departure = "DEPARTED LHR AT 0705\nFUEL 05200 KG"
 
-// The message's packet, in hex.
-fn sent(message: Str, block: Block) -> Text { hex(example_codec().encode(message, block)) }
+// The message's packet in hex, which has to come back.
+fn sent(message: Str, block: Block) -> Text {
+  packet = hex(example_codec().encode(message, block))
+  expect received(packet, block) == message
+  packet
+}
+
+fn received(packet: Str, block: Block) -> Text {
+  example_codec().decode(from_hex(packet) else panic("it's all hex"), block: block)
+}
 
 test "zeros fill out a packet's last block" {
   expect hex(example_codec().encode(departure)) == "1970cf"
@@ -52,6 +60,35 @@ test "a packet with a plain line is filled out like any other" {
   seventeen_bytes = "1973643416ce298899129004b7c619d63b"
   expect hex(example_codec().encode(same_endings)) == seventeen_bytes
   expect sent(same_endings, 8) == seventeen_bytes + "00".repeat(7)
+}
+
+test "any byte but zero after the usual packet is damage" {
+  expect received("1970cf0000000001", 8) fails :damaged
+  expect received("1970cf2000000000", 8) fails :damaged
+
+  // Most of these are further on than the range coder ever looks.
+  codec = example_codec()
+  for at in 3..256 {
+    var packet = codec.encode(departure, block: 256)
+    packet[at] = 1
+    expect codec.decode(packet, block: 256) fails :damaged
+  }
+}
+
+test "a packet with too few zeros was cut short, and one with too many was added to" {
+  for packet in ["", "1970cf", "1970cf0000", "1970cf0000000000"] {
+    expect received(packet, 4) fails :damaged
+  }
+
+  expect example_codec().decode([0x19, 0x70, 0xcf, 0]) fails :damaged
+}
+
+test "max_size counts only the message" {
+  codec = example_codec()
+  packet = codec.encode(departure, block: 256)
+  expect codec.decode(packet, max_size: 34, block: 256) == departure
+  expect codec.decode(packet, max_size: 33, block: 256) fails :longer_than(33)
+  expect codec.decode(packet + [1], max_size: 33, block: 256) fails :longer_than(33)
 }
 
 test "a block has from 1 to 256 bytes" {
