@@ -76,22 +76,34 @@ pub fn Codec.fingerprint(self) -> u32 { saved.checksum(@grammar, @counts) }
 
 // The packet is the range coding of some choices that make the message.
 pub spec fn Codec.carries(self, packet: [u8], message: [u8]) -> Bool {
-  packets.carries(@grammar, @model, packet, message)
+  @carries_in_blocks(packet, message, block: 1)
+}
+
+// The same, followed by the fewest zeros that make whole blocks.
+pub spec fn Codec.carries_in_blocks(self, packet: [u8], message: [u8], block: Block) -> Bool {
+  packets.carries(@grammar, @model, packet, message, block)
 }
 
 // Makes a packet of any text. Lines that don't parse travel as plain text. The packet ends with the
 // fewest zeros that make it a whole number of blocks.
 pub fn Codec.encode(self, message: Str, block: Block = 1) -> List<u8> {
-  claim @carries(result, message)
+  claim @carries_in_blocks(result, message, block)
+
+  // The block only adds zeros to the usual packet.
+  claim range_coder.fills_out(result, packets.write(@grammar, @model, message), block)
 
   // An irregular line never forces another into plain text.
-  claim packets.is_sent_line_by_line(@grammar, @model, result, message)
+  claim packets.is_sent_line_by_line(@grammar, @model, result, message, block)
 
   // Only the check that the parser's choices rebuild the message could stop it.
   claim never panics except [Script.answer, Script.finish, choices.retell]
   claim terminates
 
-  range_coder.fill(packets.write(@grammar, @model, message), block)
+  usual = packets.write(@grammar, @model, message)
+  spec unfilled = usual
+  packet = range_coder.fill(usual, block)
+  proof packets.filling_keeps_the_message(@grammar, @model, unfilled, packet, message, block)
+  packet
 }
 
 // Returns the message in a packet. A packet that was cut short or added to is always refused, but
@@ -106,9 +118,9 @@ pub fn Codec.decode(
   claim if succeeds { result.size <= max_size }
 
   // It accepts the packets that carry a message within the limit, and no others.
-  claim if succeeds { @carries(packet, result) }
+  claim if succeeds { @carries_in_blocks(packet, result, block) }
   claim every sent: Text {
-    if @carries(packet, sent) {
+    if @carries_in_blocks(packet, sent, block) {
       if sent.size <= max_size { succeeds and result == sent } else { fails :longer_than(_) }
     }
   }
@@ -178,9 +190,37 @@ pub proof fn Codec.no_packet_starts_another(self, packet: [u8], longer: [u8]) {
     }
   }
 
-  if packet.size < longer.size {
-    packets.no_packet_starts_another(@grammar, @model, packet, longer)
+  @no_filled_packet_starts_another(packet, longer, block: 1)
+}
+
+// Nor is it once both are filled out to the same block.
+pub proof fn Codec.no_filled_packet_starts_another(self, packet: [u8], longer: [u8], block: Block) {
+  require packet.is_prefix_of(longer)
+  claim every a: Text {
+    every b: Text {
+      if @carries_in_blocks(packet, a, block) and @carries_in_blocks(longer, b, block) {
+        packet.size == longer.size
+      }
+    }
   }
+
+  if packet.size < longer.size {
+    packets.no_packet_starts_another(@grammar, @model, packet, longer, block)
+  }
+}
+
+// Bytes that start with a usual packet are only a packet in blocks if the rest is its filling.
+pub proof fn Codec.only_zeros_follow_a_packet(self, usual: [u8], longer: [u8], block: Block) {
+  require usual.is_prefix_of(longer)
+  claim every a: Text {
+    every b: Text {
+      if @carries(usual, a) and @carries_in_blocks(longer, b, block) {
+        range_coder.fills_out(longer, usual, block)
+      }
+    }
+  }
+
+  packets.only_zeros_follow_a_packet(@grammar, @model, usual, longer, block)
 }
 
 // Loading what a codec saved gives that very codec.

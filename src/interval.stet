@@ -79,12 +79,23 @@ pub spec fn Interval.has(self, packet: [u8]) -> Bool {
   @shifted <= packet.size and @low <= digits(packet, @shifted + window_bytes) < @low + @width
 }
 
-// The packet is the one that's sent if no more symbols follow.
-pub spec fn Interval.ends_as(self, packet: [u8]) -> Bool {
+// The packet is the one that's sent if no more symbols follow, on a link with such blocks.
+pub spec fn Interval.ends_as(self, packet: [u8], block: Block) -> Bool {
   if not @is_valid() { return false }
   tail = shortest_tail(@low % window, @width)
-  packet.size == @shifted + tail.size
+  is_filled_after(packet, @shifted + tail.size, block)
     and digits(packet, @shifted + window_bytes) == @low + tail.offset
+}
+
+// After its first `end` bytes, the packet has just the zeros that finish a block.
+pub spec fn is_filled_after(packet: [u8], end: Int, block: Block) -> Bool {
+  0 <= end <= packet.size
+    and packet.size == end.round_up(block)
+    and every at in end..packet.size { packet[at] == 0 }
+}
+
+pub spec fn fills_out(filled: [u8], usual: [u8], block: Block) -> Bool {
+  usual.is_prefix_of(filled) and is_filled_after(filled, usual.size, block)
 }
 
 // A symbol's share lies inside the interval.
@@ -107,9 +118,25 @@ pub proof fn shares_are_apart(interval: Interval, bounds: [u32], a: Int, b: Int,
 }
 
 // Whatever follows a packet, it stays in its last interval.
-pub proof fn endings_stay_inside(interval: Interval, packet: [u8], longer: [u8]) {
-  require interval.ends_as(packet), packet.is_prefix_of(longer)
+pub proof fn endings_stay_inside(interval: Interval, packet: [u8], longer: [u8], block: Block) {
+  require interval.ends_as(packet, block), packet.is_prefix_of(longer)
   claim interval.has(longer)
+}
+
+// Filling out a packet doesn't change the interval that it ends in.
+pub proof fn filling_keeps_the_ending(interval: Interval, usual: [u8], filled: [u8], block: Block) {
+  require interval.ends_as(usual, block: 1), fills_out(filled, usual, block)
+  claim interval.ends_as(filled, block)
+
+  zeros_change_no_digits(usual, filled, interval.shifted + window_bytes)
+}
+
+proof fn zeros_change_no_digits(packet: [u8], longer: [u8], count: Int) {
+  require packet.is_prefix_of(longer), every at in packet.size..longer.size { longer[at] == 0 }
+  decreases count
+  claim digits(longer, count) == digits(packet, count)
+
+  if count > 0 { zeros_change_no_digits(packet, longer, count - 1) }
 }
 
 // Dividing by the unit finds the share that has a packet.

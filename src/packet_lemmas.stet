@@ -70,22 +70,34 @@ proof fn starts_have_the_packet(model: Model, start: Transcript, whole: Transcri
   }
 }
 
-spec fn leads_to(model: Model, told: Transcript, packet: [u8], message: [u8]) -> Bool {
+spec fn leads_to(
+  model: Model,
+  told: Transcript,
+  packet: [u8],
+  message: [u8],
+  block: Block,
+) -> Bool {
   told.message().size <= message.size
     and not is_dead_end(model, told, packet)
     and (not told.is_complete()
-      or (told.message() == message and interval_of(model, told).ends_as(packet)))
+      or (told.message() == message and interval_of(model, told).ends_as(packet, block)))
 }
 
 // However far a reader has got in a real packet, it's on its way to that packet's message.
-proof fn readers_stay_on_course(model: Model, told: Transcript, packet: [u8], message: [u8]) {
-  require model.covers(told.grammar), carries(told.grammar, model, packet, message)
+proof fn readers_stay_on_course(
+  model: Model,
+  told: Transcript,
+  packet: [u8],
+  message: [u8],
+  block: Block,
+) {
+  require model.covers(told.grammar), carries(told.grammar, model, packet, message, block)
   require told.is_valid(), interval_of(model, told).has(packet)
 
-  claim leads_to(model, told, packet, message)
+  claim leads_to(model, told, packet, message, block)
 
   prove every whole: Transcript {
-    if is_sent_as(told.grammar, model, whole, packet) {
+    if is_sent_as(told.grammar, model, whole, packet, block) {
       told.message().size <= whole.message().size
         and not is_dead_end(model, told, packet)
         and (identical(told, whole) or not told.is_complete())
@@ -100,36 +112,99 @@ proof fn readers_stay_on_course(model: Model, told: Transcript, packet: [u8], me
 }
 
 // The same, wherever a replay has left its reader.
-proof fn Reader.is_on_course(self, grammar: Grammar) {
+proof fn Reader.is_on_course(self, grammar: Grammar, block: Block) {
   spec told = @transcript(grammar)
   spec packet = @decoder.packet
 
   require @model.covers(grammar), told.is_valid(), interval_of(@model, told).has(packet)
 
   claim every sent: List<u8> {
-    if carries(grammar, @model, packet, sent) { leads_to(@model, told, packet, sent) }
+    if carries(grammar, @model, packet, sent, block) { leads_to(@model, told, packet, sent, block) }
   } by {
-    readers_stay_on_course(@model, told, packet, sent)
+    readers_stay_on_course(@model, told, packet, sent, block)
+  }
+}
+
+// A packet says the same once it's filled out.
+pub proof fn filling_keeps_the_message(
+  grammar: Grammar,
+  model: Model,
+  usual: [u8],
+  filled: [u8],
+  message: Str,
+  block: Block,
+) {
+  require carries(grammar, model, usual, message, block: 1)
+  require is_sent_line_by_line(grammar, model, usual, message, block: 1)
+  require range_coder.fills_out(filled, usual, block)
+
+  claim carries(grammar, model, filled, message, block)
+  claim is_sent_line_by_line(grammar, model, filled, message, block)
+
+  prove every told: Transcript {
+    if is_sent_as(grammar, model, told, usual, block: 1) {
+      is_sent_as(grammar, model, told, filled, block)
+    }
+  } by {
+    range_coder.filling_keeps_the_ending(interval_of(model, told), usual, filled, block)
   }
 }
 
 // No packet is the start of a longer one.
-pub proof fn no_packet_starts_another(grammar: Grammar, model: Model, packet: [u8], longer: [u8]) {
+pub proof fn no_packet_starts_another(
+  grammar: Grammar,
+  model: Model,
+  packet: [u8],
+  longer: [u8],
+  block: Block,
+) {
   require model.covers(grammar), packet.is_prefix_of(longer), packet.size < longer.size
   claim every a: List<u8> {
     every b: List<u8> {
-      not (carries(grammar, model, packet, a) and carries(grammar, model, longer, b))
+      not (carries(grammar, model, packet, a, block) and carries(grammar, model, longer, b, block))
     }
   }
 
   prove every short: Transcript {
     every long: Transcript {
-      if is_sent_as(grammar, model, short, packet) and is_sent_as(grammar, model, long, longer) {
+      if is_sent_as(grammar, model, short, packet, block)
+          and is_sent_as(grammar, model, long, longer, block) {
         packet.size == longer.size
       }
     }
   } by {
-    range_coder.endings_stay_inside(interval_of(model, short), packet, longer)
+    range_coder.endings_stay_inside(interval_of(model, short), packet, longer, block)
+    rivals_agree(model, short, long, longer)
+    choices.starts_lead_on(short, long)
+  }
+}
+
+// Nothing can follow a usual packet but its own filling.
+pub proof fn only_zeros_follow_a_packet(
+  grammar: Grammar,
+  model: Model,
+  usual: [u8],
+  longer: [u8],
+  block: Block,
+) {
+  require model.covers(grammar), usual.is_prefix_of(longer)
+  claim every a: List<u8> {
+    every b: List<u8> {
+      if carries(grammar, model, usual, a, block: 1) and carries(grammar, model, longer, b, block) {
+        range_coder.fills_out(longer, usual, block)
+      }
+    }
+  }
+
+  prove every short: Transcript {
+    every long: Transcript {
+      if is_sent_as(grammar, model, short, usual, block: 1)
+          and is_sent_as(grammar, model, long, longer, block) {
+        range_coder.fills_out(longer, usual, block)
+      }
+    }
+  } by {
+    range_coder.endings_stay_inside(interval_of(model, short), usual, longer, block: 1)
     rivals_agree(model, short, long, longer)
     choices.starts_lead_on(short, long)
   }

@@ -7,12 +7,18 @@ import ./grammar { FieldId, Grammar }
 import ./model { Model, Values, every_answer_has_a_share }
 import ./range_coder { Block, Damaged, Decoder, Encoder, Interval, rises }
 
-// The packet is the range coding of some answers that make the message.
-pub spec fn carries(grammar: Grammar, model: Model, packet: [u8], message: [u8]) -> Bool {
+// The packet is the range coding of some answers that make the message, in whole blocks.
+pub spec fn carries(
+  grammar: Grammar,
+  model: Model,
+  packet: [u8],
+  message: [u8],
+  block: Block,
+) -> Bool {
   opaque
 
   any told: Transcript {
-    is_sent_as(grammar, model, told, packet) and told.message() == message
+    is_sent_as(grammar, model, told, packet, block) and told.message() == message
   }
 }
 
@@ -22,17 +28,24 @@ pub spec fn is_sent_line_by_line(
   model: Model,
   packet: [u8],
   message: Str,
+  block: Block,
 ) -> Bool {
   any told: Transcript {
-    is_sent_as(grammar, model, told, packet)
+    is_sent_as(grammar, model, told, packet, block)
       and choices.go_line_by_line(choices.options_of(told.answers), grammar, message)
   }
 }
 
-pub spec fn is_sent_as(grammar: Grammar, model: Model, told: Transcript, packet: [u8]) -> Bool {
+pub spec fn is_sent_as(
+  grammar: Grammar,
+  model: Model,
+  told: Transcript,
+  packet: [u8],
+  block: Block,
+) -> Bool {
   identical(told.grammar, grammar)
     and told.is_complete()
-    and interval_of(model, told).ends_as(packet)
+    and interval_of(model, told).ends_as(packet, block)
 }
 
 // The range coder's interval after a transcript's answers.
@@ -74,8 +87,8 @@ spec fn shares_of(model: Model, told: Transcript, question: Question) -> [u32] {
 
 pub fn write(grammar: Grammar, model: Model, message: Str) -> List<u8> {
   proved require model.covers(grammar)
-  claim carries(grammar, model, result, message)
-  claim is_sent_line_by_line(grammar, model, result, message)
+  claim carries(grammar, model, result, message, block: 1)
+  claim is_sent_line_by_line(grammar, model, result, message, block: 1)
 
   script = Script.of(grammar, message, line => model.prefers_verbatim(line))
   var writer = Writer { model, script, encoder: Encoder.new() }
@@ -93,11 +106,11 @@ pub fn read(
 ) -> List<u8> {
   proved require model.covers(grammar)
   claim if succeeds {
-    result.size <= max_size and carries(grammar, model, packet, result)
+    result.size <= max_size and carries(grammar, model, packet, result, block)
   }
 
   claim every sent: List<u8> {
-    if carries(grammar, model, packet, sent) {
+    if carries(grammar, model, packet, sent, block) {
       if sent.size <= max_size { succeeds and result == sent } else { fails choices.TooLong(_) }
     }
   }
@@ -108,11 +121,11 @@ pub fn read(
   var reader = Reader { model, decoder: Decoder.new(packet) }
 
   message = choices.replay(grammar, max_size, edit reader) catch error {
-    proof reader.is_on_course(grammar)
+    proof reader.is_on_course(grammar, block)
     fail error
   }
 
-  proof reader.is_on_course(grammar)
+  proof reader.is_on_course(grammar, block)
   reader.decoder.finish(block)
   message
 }

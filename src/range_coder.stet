@@ -54,7 +54,7 @@ pub inline fn Encoder.put(edit self, bounds: [u32], symbol: Size) {
 
 pub fn Encoder.finish(take self) -> List<u8> {
   proved require @interval().is_valid()
-  claim @interval().ends_as(result)
+  claim @interval().ends_as(result, block: 1)
 
   spec last = @interval()
   tail = shortest_tail(@low, @width)
@@ -138,6 +138,8 @@ pub type Block = Int where 1 <= it <= 256
 
 // Fills out a packet's last block with zeros, which leave its fraction as it is.
 pub inline fn fill(take packet: List<u8>, block: Block) -> List<u8> {
+  claim fills_out(result, old packet, block)
+
   packet.grow_to(packet.size.round_up(block), 0)
   packet
 }
@@ -232,7 +234,7 @@ pub inline fn Decoder.next(edit self, bounds: [u32]) -> Size {
 // `fill` would. With more or fewer zeros, it was added to or cut short.
 pub fn Decoder.finish(self, block: Block) {
   proved require @interval().is_valid()
-  claim succeeds == @interval().ends_as(@packet)
+  claim succeeds == @interval().ends_as(@packet, block)
   claim never panics
 
   tail = shortest_tail(@low, @width)
