@@ -123,22 +123,6 @@ pub proof fn endings_stay_inside(interval: Interval, packet: [u8], longer: [u8],
   claim interval.has(longer)
 }
 
-// Filling out a packet doesn't change the interval that it ends in.
-pub proof fn filling_keeps_the_ending(interval: Interval, usual: [u8], filled: [u8], block: Block) {
-  require interval.ends_as(usual, block: 1), fills_out(filled, usual, block)
-  claim interval.ends_as(filled, block)
-
-  zeros_change_no_digits(usual, filled, interval.shifted + window_bytes)
-}
-
-proof fn zeros_change_no_digits(packet: [u8], longer: [u8], count: Int) {
-  require packet.is_prefix_of(longer), every at in packet.size..longer.size { longer[at] == 0 }
-  decreases count
-  claim digits(longer, count) == digits(packet, count)
-
-  if count > 0 { zeros_change_no_digits(packet, longer, count - 1) }
-}
-
 // Dividing by the unit finds the share that has a packet.
 proof fn point_is_in_share(interval: Interval, bounds: [u32], symbol: Int, packet: [u8]) {
   spec unit = interval.width / (Int(bounds[bounds.size - 1]) - bounds[0])

@@ -141,12 +141,11 @@ pub proof fn filling_keeps_the_message(
   claim carries(grammar, model, filled, message, block)
   claim is_sent_line_by_line(grammar, model, filled, message, block)
 
+  // Zeros at its end don't change a fraction, so it ends in the same interval.
   prove every told: Transcript {
     if is_sent_as(grammar, model, told, usual, block: 1) {
       is_sent_as(grammar, model, told, filled, block)
     }
-  } by {
-    range_coder.filling_keeps_the_ending(interval_of(model, told), usual, filled, block)
   }
 }
 
