@@ -95,3 +95,24 @@ test "a model and packets with fields and givens don't change either" {
     expect current.decode(from_hex(packet) else panic("it's all hex")) == message
   }
 }
+
+// Each value had only one sample, so training wouldn't trust them today.
+test "a model that trusts the repeats within a sample still loads, with the same packets" {
+  marked = Grammar.new([
+    sequence([text("BA"), field("flight", names(["1", "2"]))]),
+    given("flight", names(["LHR", "JFK"])),
+  ])
+
+  saved = "4f50473110a55ec10300020202030203030e030601020a00020a010e00000002000001000101020000080001"
+    + "0802013101320000000000000200000801010825c1ae54"
+  current = Codec.load(marked, from_hex(saved) else panic("it's all hex"))
+  expect current.fingerprint() == 1_420_738_853
+  expect hex(current.save()) == saved
+
+  packets = [("BA1", "\nLHR", "37"), ("BA2", "\nJFK", "a2"), ("BA1", "\nJFK", "5b1e4eb415")]
+  for (first, line, packet) in packets {
+    message = first + line.repeat(8)
+    expect hex(current.encode(message)) == packet
+    expect current.decode(from_hex(packet) else panic("it's all hex")) == message
+  }
+}
