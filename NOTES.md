@@ -22,13 +22,16 @@
 7. With a grammar of up to 100 patterns, a line of up to 250 bytes takes at most a second and 256 MB
    in `encode`, `train`, `classify` or `fields`, however its repeats are nested and limited. On
    longer lines, a further level of nesting never multiplies the work.
-8. A later build makes the same packets, saved models and fingerprints as an earlier one.
+8. A later build makes the same packets, saved models and fingerprints as an earlier one. The one
+   exception is training a grammar that has a `given`, on samples that repeat a choice there. Even
+   then, every build loads the models that the others saved, and codes with them alike.
 9. `field` and `given` change only what a message costs, and never whether or how a line parses.
    `field` alone changes no packet.
 10. No field's value passes from one message or sample to another, so each packet stands alone.
 11. A message never takes more blocks than its usual packet needs. With a `block`, its packet is the
     usual one, and then the fewest zeros that make whole blocks.
 12. The block belongs to the link. It's no part of a codec, its saved model or its fingerprint.
+13. A `given` that predicts nothing does next to no harm, however often a message repeats a choice.
 
 ## Other rules
 - The order in which forms follow each other is learned from the samples, and never enforced.
@@ -50,4 +53,7 @@
 - A field's name can be any text but the empty one, and names are compared exactly.
 - A `given` may come before its `field`, and is accepted even if no line could ever set that field.
 - A value is remembered even if only one sample had it. But a `given` is only trusted at a choice as
-  far as samples with the same value agree there, so if no value occurs twice, it saves nothing.
+  far as different samples with the same value agree there, so if no two have one, it saves nothing.
+- Where samples repeat a choice, and most values don't predict it, a value keeps its saving only if
+  its own samples agree by more than chance would explain. That takes about three of them if the
+  choice has 100 options.

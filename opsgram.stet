@@ -10,10 +10,10 @@ must terminate
 
 import system
 import ./src/choices { Script, TooLong }
-import ./src/counts { Counts }
+import ./src/counts { Census, Counts }
 import ./src/fields
 import ./src/grammar as grammars
-import ./src/model { Model }
+import ./src/model { Model, trusted_counts }
 import ./src/packets
 import ./src/parser { Parser, parse_alone }
 import ./src/range_coder { Damaged }
@@ -47,7 +47,7 @@ DecodeError is Shown {
 
 // Learns from whole messages. The same grammar and samples, in any order, give the same codec.
 pub fn Codec.train(take grammar: Grammar, samples: [Text]) -> Codec {
-  counts = Counts.of(grammar, samples)
+  counts = trusted_counts(grammar, Census.of(grammar, samples))
   Codec.of_counts(grammar, counts)
 }
 

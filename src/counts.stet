@@ -75,6 +75,33 @@ fn Tally.is_before(self, other: Tally) -> Bool {
   (@context, @option) < (other.context, other.option)
 }
 
+// Leaves a site only its counts by value in these contexts.
+pub fn Counts.keep_only(edit self, grammar: Grammar, site: Size, contexts: Set<Size>) {
+  proved require @fit(grammar), site < @by_value.size
+  claim @fit(grammar) and @by_value.size == old @by_value.size
+
+  @by_value[site] =
+    in_contexts(@by_value[site], contexts, grammar.sites[site], @values_at(grammar.sites[site]))
+}
+
+fn in_contexts(tallies: [Tally], contexts: Set<Size>, site: Site, copies: Size) -> List<Tally> {
+  proved require fit_site(tallies, site, copies)
+  claim fit_site(result, site, copies)
+
+  var kept = List<Tally>()
+  for done, tally in tallies {
+    invariant fit_site(kept, site, copies)
+    invariant kept.sum(one => one.count) <= tallies[..done].sum(one => one.count)
+    invariant if kept.size > 0 and done < tallies.size {
+      kept[kept.size - 1].is_before(tallies[done])
+    }
+
+    if contexts.has(tally.context) { kept.push(tally) }
+  }
+
+  kept
+}
+
 fn are_possible_at(tallies: [Tally], site: Site, copies: Size) -> Bool {
   claim result == fit_site(tallies, site, copies)
   claim never panics
@@ -91,29 +118,54 @@ fn are_possible_at(tallies: [Tally], site: Site, copies: Size) -> Bool {
   true
 }
 
-pub fn Counts.of(grammar: Grammar, samples: [Text]) -> Counts {
-  claim result.fit(grammar)
+// Each of so many `samples` made `out_of` choices in a context of `Counts.by_value`, and `times` of
+// those were of this option.
+pub data Vote { context: Size, option: Size, times: Size, out_of: Size, samples: Size }
+  where 0 < times <= out_of
+
+// All that the samples chose. `votes` splits each site's counts by value among the samples that
+// they came from, in order of context and then of option.
+pub data Census { counts: Counts, votes: List<List<Vote>> = [] }
+
+pub spec fn Census.fits(self, grammar: Grammar) -> Bool {
+  @counts.fit(grammar) and @votes.size == @counts.by_value.size
+}
+
+pub fn Census.of(grammar: Grammar, samples: [Text]) -> Census {
+  claim result.fits(grammar)
 
   var seen = Seen.new(grammar)
   for sample in samples {
     var counter = Counter { script: Script.of(grammar, sample, _ => false), seen }
     choices.retell(grammar, sample, edit counter)
     seen = take counter.seen
+    seen.end_sample()
   }
 
-  counts = seen.sorted(grammar)
-  if not counts.are_possible(grammar) { panic("samples gave counts that couldn't be loaded") }
-  counts
+  census = seen.sorted(grammar)
+  if not census.counts.are_possible(grammar) {
+    panic("samples gave counts that couldn't be loaded")
+  }
+
+  census
 }
 
 // For each site, `by_site` has how often each context and option has occurred, and `by_value` how
-// often each value, context and option has. Values get their `ids` as they're met.
+// many samples have cast each ballot. Values get their `ids` as they're met. The sample that's
+// being read keeps its choices by value in `unfinished`.
 type Seen {
   given_fields: Set<FieldId>,
   ids: Map<List<u8>, Size> = Map(),
   by_site: List<Map<(Size, Size), Int>>,
-  by_value: List<Map<(Size, Size, Size), Int>>,
+  by_value: List<Map<Ballot, Int>>,
+  unfinished: List<GivenChoice> = [],
 }
+
+data GivenChoice { site: Size, id: Size, context: Size, option: Size }
+
+// One sample's part of a `Vote`, before the values have their positions.
+data Ballot { id: Size, context: Size, option: Size, times: Size, out_of: Size }
+  where 0 < times <= out_of
 
 spec fn Seen.fits(self, grammar: Grammar) -> Bool {
   @by_site.size == grammar.sites.size and @by_value.size == grammar.sites.size
@@ -127,24 +179,36 @@ fn Seen.new(grammar: Grammar) -> Seen {
   }
 }
 
+fn Seen.end_sample(edit self) {
+  claim @by_site.size == old @by_site.size and @by_value.size == old @by_value.size
+
+  @unfinished.sort_by(made => (made.site, made.id, made.context, made.option))
+  for row in @unfinished.chunks_by(made => (made.site, made.id, made.context)) {
+    for same in row.chunks_by(made => made.option) {
+      GivenChoice { site, id, context, option } = same[0]
+      edit ballots = @by_value.get(site) else panic("every choice is made at a site")
+      ballots.increment(Ballot { id, context, option, times: same.size, out_of: row.size })
+    }
+  }
+
+  @unfinished.clear()
+}
+
 // The values are numbered again, so that the order of the samples makes no difference.
-fn Seen.sorted(self, grammar: Grammar) -> Counts {
+fn Seen.sorted(self, grammar: Grammar) -> Census {
   proved require @fits(grammar)
 
-  by_site = @by_site.map(seen => sorted_tallies(seen, key => key))
-  if not grammar.has_givens() { return Counts { by_site } }
+  by_site = @by_site.map(seen => sorted_tallies(seen))
+  if not grammar.has_givens() { return Census { counts: Counts { by_site } } }
 
   values = @ids.keys().sorted()
-  positions = @ids.map((value, _) => values.partition_point(other => other < value))
-  by_value = List.filled_by(grammar.sites.size, site => {
-    sorted_tallies(@by_value[site], ((id, context, option)) => {
-      position = positions.get(id) else panic("every id is that of a value")
-      own_context = Size.of(i128(position) * grammar.sites[site].contexts + context)
-      (own_context else panic("memory couldn't hold so many values"), option)
-    })
+  positions: List<Size> = @ids.map((value, _) => values.partition_point(other => other < value))
+  votes = List.filled_by(grammar.sites.size, site => {
+    sorted_votes(@by_value[site], positions, grammar.sites[site])
   })
 
-  Counts { by_site, values, by_value }
+  by_value = votes.map(cast => tallies_of(cast))
+  Census { counts: Counts { by_site, values, by_value }, votes }
 }
 
 // `values` has the id of each field's value, so far in this sample.
@@ -161,7 +225,12 @@ Counter is Answerer {
 
     @seen.by_site[question.site].increment((question.context, option))
     if grammar.sites[question.site].given is some(field) and @values.get(field) is some(id) {
-      @seen.by_value[question.site].increment((id, question.context, option))
+      @seen.unfinished.push(GivenChoice {
+        site: question.site,
+        id,
+        context: question.context,
+        option,
+      })
     }
 
     option
@@ -175,17 +244,46 @@ Counter is Answerer {
   }
 }
 
-fn sorted_tallies<K: Key + Plain>(
-  seen: Map<K, Int>,
-  context_and_option: fn(K) -> (Size, Size),
-) -> List<Tally> {
-  var tallies = List<Tally>()
-  for key, count in seen {
-    if count <= 0 { panic("a choice is only listed once it's been seen") }
-    (context, option) = context_and_option(key)
-    tallies.push(Tally { context, option, count })
-  }
-
+fn sorted_tallies(seen: Map<(Size, Size), Int>) -> List<Tally> {
+  var tallies = seen.map(((context, option), count) => Tally.of_seen(context, option, count))
   tallies.sort_by(tally => (tally.context, tally.option))
   tallies
+}
+
+fn sorted_votes(ballots: Map<Ballot, Int>, positions: [Size], site: Site) -> List<Vote> {
+  var votes = ballots.map((ballot, samples) => {
+    position = positions.get(ballot.id) else panic("every id is that of a value")
+    context = Size.of(i128(position) * site.contexts + ballot.context)
+    Vote {
+      context: context else panic("memory couldn't hold so many values"),
+      option: ballot.option,
+      times: ballot.times,
+      out_of: ballot.out_of,
+      samples: Size.of(samples) else panic("memory couldn't hold so many samples"),
+    }
+  })
+
+  votes.sort_by(vote => (vote.context, vote.option))
+  votes
+}
+
+fn tallies_of(votes: [Vote]) -> List<Tally> {
+  votes
+    .chunks_by(vote => (vote.context, vote.option))
+    .map(same => Tally.of_seen(same[0].context, same[0].option, choices_in(same)))
+}
+
+fn Tally.of_seen(context: Size, option: Size, count: Int) -> Tally {
+  if count <= 0 { panic("a choice is only listed once it's been seen") }
+  Tally { context, option, count }
+}
+
+fn choices_in(votes: [Vote]) -> Size {
+  var total: Size = 0
+  for vote in votes {
+    total = Size.of(total + i128(vote.times) * vote.samples)
+      else panic("memory couldn't hold so many choices")
+  }
+
+  total
 }

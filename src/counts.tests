@@ -17,7 +17,7 @@ test "the counts are of every choice in the samples, and of nothing else" (seed:
     made.increment((question.site, question.context, option))
   }
 
-  for site, tallies in Counts.of(grammar, samples).by_site {
+  for site, tallies in Census.of(grammar, samples).counts.by_site {
     for tally in tallies { counted[(site, tally.context, tally.option)] = tally.count }
   }
 
@@ -27,7 +27,7 @@ test "the counts are of every choice in the samples, and of nothing else" (seed:
 test "many samples, and long ones, are counted in full" {
   var samples: List<Text> = List.filled(70_000, "LHR")
   samples.push("JFK\n".repeat(70_000))
-  counts = Counts.of(Grammar.new([names(["LHR", "JFK"])]), samples)
+  counts = Census.of(Grammar.new([names(["LHR", "JFK"])]), samples).counts
   expect counts.by_site[counts.by_site.size - 1] == [
     Tally { context: 0, option: 0, count: 70_000 },
     Tally { context: 0, option: 1, count: 70_000 },
@@ -53,7 +53,7 @@ test "each choice is counted with the value that a plain search gives it" (seed:
     }
   }
 
-  counts = Counts.of(grammar, samples)
+  counts = Census.of(grammar, samples).counts
   for site, tallies in counts.by_value {
     contexts = grammar.sites[site].contexts
     for Tally { context, option, count } in tallies {
@@ -62,6 +62,39 @@ test "each choice is counted with the value that a plain search gives it" (seed:
   }
 
   expect counted == made
-  expect counts.by_site == Counts.of(Grammar.new(bare), samples).by_site
-  expect counts == Counts.of(grammar, samples.reversed())
+  expect counts.by_site == Census.of(Grammar.new(bare), samples).counts.by_site
+  expect counts == Census.of(grammar, samples.reversed()).counts
+}
+
+test "each sample votes just as it's counted by itself" (seed: Int) {
+  var rng = random.new(seed)
+  forms = random_forms(edit rng)
+  grammar = Grammar.new(forms)
+  samples = List.filled_by(5, _ => random_message(edit rng, forms)).repeat(2)
+
+  // The keys are a site, a value, a context, an option, and its share of a sample's choices there.
+  var expected = Map<(Size, List<u8>, Size, Size, Int, Int), Int>(), cast = copy expected
+  for sample in samples {
+    alone = Census.of(grammar, [sample]).counts
+    for site, tallies in alone.by_value {
+      contexts = grammar.sites[site].contexts
+      for Tally { context, option, count } in tallies {
+        out_of = tallies.filter(other => other.context == context).sum(other => other.count)
+        value = alone.values[context / contexts]
+        expected.increment((site, value, context % contexts, option, count, out_of))
+      }
+    }
+  }
+
+  census = Census.of(grammar, samples)
+  for site, votes in census.votes {
+    contexts = grammar.sites[site].contexts
+    for vote in votes {
+      value = census.counts.values[vote.context / contexts]
+      key = (site, value, vote.context % contexts, vote.option, Int(vote.times), Int(vote.out_of))
+      cast[key] = vote.samples
+    }
+  }
+
+  expect cast == expected
 }

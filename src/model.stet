@@ -5,10 +5,10 @@
 // chance runs in the minutes of a time aren't. It's all in integers, since both ends of a link have
 // to get exactly the same shares.
 
-part by_value
+part by_value, trust
 
 import ./choices { Question, RecentBytes, Setting }
-import ./counts { Counts, Tally, max_total }
+import ./counts { Census, Counts, Tally, Vote, max_total }
 import ./grammar { FieldId, Grammar, Options, Site, plain_byte_site }
 import ./range_coder { rises }
 
@@ -20,8 +20,15 @@ const certain = 1 << 30
 const reserve = certain / 256
 
 // A site's tables lie end to end in `bounds`, and `table_at` has where each context's begins. The
-// one at 0 is for contexts that have none of their own.
-data SiteTables { options: Options, bounds: List<u32> = [], table_at: List<Size> = [] }
+// one at 0 is for contexts that have none of their own. It's blended from even odds, which count
+// for `even_weight` samples, and any others are blended from it, by `overall_weight`.
+data SiteTables {
+  options: Options,
+  bounds: List<u32> = [],
+  table_at: List<Size> = [],
+  even_weight: Weight,
+  overall_weight: Weight = 1,
+}
 
 pub type Model {
   sites: List<SiteTables>,
@@ -116,13 +123,15 @@ fn SiteTables.new(site: Site, tallies: [Tally]) -> SiteTables {
 
   even = List.filled(site.options, certain / site.options)
   totals = without_contexts(tallies, site.options)
-  overall = blend(totals, even, best_prior_weight(totals, totals.map(tally => even[tally.option])))
+  even_weight = best_prior_weight(totals, totals.map(tally => even[tally.option]))
+  overall = blend(totals, even, even_weight)
 
-  var tables = SiteTables { options: site.options }
+  var tables = SiteTables { options: site.options, even_weight }
   tables.add(overall)
   if site.contexts == 1 { return tables }
 
   prior_weight = best_prior_weight(tallies, tallies.map(tally => overall[tally.option]))
+  tables.overall_weight = prior_weight
   for row in rows(tallies) {
     // A context that was seen once says too little to be worth a table.
     if total_count(row) == 1 { continue }

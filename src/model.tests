@@ -7,7 +7,7 @@ import ./recorder { real_choices }
 // The mean bits that the lines' own choices cost, after learning from the samples.
 fn mean_bits(pattern: Pattern, samples: [Text], lines: [Text]) -> F64 {
   grammar = Grammar.new([pattern])
-  model = Model.new(grammar, Counts.of(grammar, samples))
+  model = Model.new(grammar, Census.of(grammar, samples).counts)
   var bits = 0.0
   for line in lines {
     for (question, option) in real_choices(grammar, line) {
@@ -96,7 +96,7 @@ test "the largest counts that can be loaded leave every option a share" {
 // As `mean_bits`, but measured on one long packet, so that its choices are given their values.
 fn sent_bits(pattern: Pattern, samples: [Text], lines: [Text]) -> F64 {
   grammar = Grammar.new([pattern])
-  model = Model.new(grammar, Counts.of(grammar, [samples.join("\n")]))
+  model = Model.new(grammar, Census.of(grammar, [samples.join("\n")]).counts)
   sent = lines.repeat(1000 / lines.size)
   F64(8 * packets.write(grammar, model, sent.join("\n")).size) / F64(sent.size)
 }

@@ -1,5 +1,5 @@
 import random { Rng }
-import ./counts { Counts, Tally, max_total }
+import ./counts { Census, Tally, max_total }
 import ./grammar { Site }
 import ./plain_parser { random_forms, random_message }
 import ./saved
@@ -21,7 +21,7 @@ fn forged_tallies(edit rng: Rng, site: Site) -> List<Tally> {
 
 // The values are those of the message, so that it meets the counts that are forged for them.
 fn forged_model(edit rng: Rng, grammar: Grammar, message: Str) -> Model {
-  var forged = Counts.of(grammar, [message])
+  var forged = Census.of(grammar, [message]).counts
   for i, site in grammar.sites {
     forged.by_site[i] = forged_tallies(edit rng, site)
     if site.given is none { continue }

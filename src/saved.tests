@@ -1,5 +1,6 @@
 import random
 import ../pattern { Pattern, digits, field, given, names, number, one_of, repeat, sequence, text }
+import ./counts { Census }
 import ./model { Model }
 
 fn airports() -> Grammar { Grammar.new([names(["LHR", "JFK"])]) }
@@ -12,7 +13,7 @@ fn with_checksum(contents: [u8]) -> List<u8> { contents + crc.crc32(0, contents)
 
 test "counts come back, and any damage is noticed" {
   grammar = if each(true, false) { airports() } else { routes() }
-  counts = Counts.of(grammar, ["LHR\nJFK", "LHR", "LGW"])
+  counts = Census.of(grammar, ["LHR\nJFK", "LHR", "LGW"]).counts
   saved = write(grammar, counts)
   expect read(grammar, saved) == counts
 
@@ -60,7 +61,7 @@ test "a model is refused by every other grammar" {
 
   grammars = patterns.map(pattern => Grammar.new([pattern]))
   for i, trained in grammars {
-    saved = write(trained, Counts.of(trained, []))
+    saved = write(trained, Census.of(trained, []).counts)
     for j, other in grammars {
       if i != j { expect read(other, saved) fails :other_grammar }
     }
@@ -78,7 +79,7 @@ test "a model is refused if one byte changes anywhere in a large grammar" (seed:
   depth = rng.below(20)
   others = grammars_of(changed, depth)
   for i, trained in grammars_of(words, depth) {
-    counts = Counts.of(trained, [])
+    counts = Census.of(trained, []).counts
     expect read(others[i], write(trained, counts)) fails :other_grammar
     expect checksum(others[i], counts) != checksum(trained, counts)
   }
@@ -124,7 +125,7 @@ test "impossible counts are refused even with a good checksum" {
 
 // A model of `routes` with a good checksum, which has one tally by value, at this site.
 fn forged_values(values: [Text], site: Size, context: Size, option: Size) -> List<u8> {
-  var counts = Counts.of(routes(), [])
+  var counts = Census.of(routes(), []).counts
   counts.values = values.map(value => copy value.bytes)
   counts.by_value[site] = [Tally { context, option, count: 1 }]
   write(routes(), counts)

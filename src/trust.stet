@@ -1,0 +1,118 @@
+// Which of the counts by value are worth saving.
+//
+// A model trusts a site's values as far as each choice is predicted by all the others. A sample
+// that repeats a choice then vouches for itself, and the counts can't show that. So training tries
+// each whole sample against the other samples, and leaves out the rows that would mislead the
+// model. A row is the counts of one value, in one context.
+
+part of model
+
+// Samples seldom agree by chance so well that it saves them this much, which is 16 bits.
+const beyond_chance = 16 << log_fraction_bits
+
+pub fn trusted_counts(grammar: Grammar, take census: Census) -> Counts {
+  proved require census.fits(grammar)
+  claim result.fit(grammar)
+
+  Census { counts: all_counts, votes: all_votes } = take census
+  var counts = all_counts
+  for i, votes in all_votes {
+    invariant counts.fit(grammar) and counts.by_value.size == all_votes.size
+
+    // Without repeats, the model's own test is a fair one.
+    if votes.all(vote => vote.times == 1) { continue }
+
+    odds = SiteOdds.new(grammar.sites[i], counts.by_site[i], counts.by_value[i])
+    trials = votes.chunks_by(vote => vote.context).map(row => odds.trial_of(row))
+    counts.keep_only(grammar, i, trusted_contexts(trials))
+  }
+
+  counts
+}
+
+// What a row would have saved its samples, if each in turn had been left out of training.
+data Trial { context: Size, saving: Int, has_one_sample: Bool }
+
+// A site's rows are judged together, since each may have few samples. But a few values may predict
+// well among many that don't, so just those are picked if that saves more, allowing for chance.
+fn trusted_contexts(trials: [Trial]) -> Set<Size> {
+  proved require trials.size > 0
+
+  together = trials.sum(trial => i128(trial.saving))
+  picked = trials.sum(trial => max(i128(trial.saving) - beyond_chance, 0))
+
+  // Nothing tests a row that has one sample. The more there are, the surer the others have to be.
+  untested = trials.count(trial => trial.has_one_sample)
+  doubt = i128(beyond_chance) * untested / trials.size
+
+  trusted = trials.filter(trial => together > picked + doubt or trial.saving > beyond_chance)
+  Set.of(trusted.map(trial => trial.context))
+}
+
+// The counts that a model would blend at a site. Each layer's odds are the prior ones of the next.
+type SiteOdds { site: Site, overall: Layer, by_context: Layer, by_value: Layer }
+
+fn SiteOdds.new(site: Site, by_site: [Tally], by_value: [Tally]) -> SiteOdds {
+  proved require can_be_blended(by_site, site.options), can_be_blended(by_value, site.options)
+  proved require by_value.is_empty() or site.contexts > 0
+
+  usual = SiteTables.new(site, by_site)
+  SiteOdds {
+    site,
+    overall: Layer.new(without_contexts(by_site, site.options), usual.even_weight),
+    by_context: Layer.new(by_site, usual.overall_weight),
+    by_value: Layer.new(by_value, ValueCounts.new(site, usual, by_value).prior_weight),
+  }
+}
+
+// A sample has one say in a row, however many choices it made there.
+fn SiteOdds.trial_of(self, row: [Vote]) -> Trial {
+  proved require row.size > 0
+
+  var saving = 0
+  for vote in row {
+    each_sample = i128(@saving_without(vote)) * vote.times / vote.out_of
+    saving =
+      Int.of(saving + each_sample * vote.samples) else panic("memory couldn't hold so many samples")
+  }
+
+  Vote { context, out_of, .. } = row[0]
+  Trial { context, saving, has_one_sample: @by_value.totals.get(context) == out_of }
+}
+
+// What the value would save on one of a sample's choices, had that sample not been counted.
+fn SiteOdds.saving_without(self, vote: Vote) -> Int {
+  claim -max_log < result < max_log
+
+  var usual = @overall.chance_without(vote, 0, certain / @site.options)
+  if @site.contexts > 1 {
+    usual = @by_context.chance_without(vote, vote.context % @site.contexts, usual)
+  }
+
+  given = @by_value.chance_without(vote, vote.context, usual)
+  floor = reserve / @site.options + 1
+  scaled_log2(u32(given + floor)) - scaled_log2(u32(usual + floor))
+}
+
+// `counts` are by context and option, and `totals` by context.
+type Layer { counts: Map<(Size, Size), Size>, totals: Map<Size, Size>, prior_weight: Weight }
+
+fn Layer.new(tallies: [Tally], prior_weight: Weight) -> Layer {
+  proved require total_of(tallies) <= max_total
+
+  Layer {
+    counts: Map.of(tallies, tally => ((tally.context, tally.option), Size(tally.count))),
+    totals: Map.of(rows(tallies), row => (row[0].context, Size(total_count(row)))),
+    prior_weight,
+  }
+}
+
+fn Layer.chance_without(self, vote: Vote, context: Size, prior: Int) -> Int {
+  proved require 0 <= prior <= certain
+  claim 0 <= result <= certain
+
+  count = (@counts.get((context, vote.option)) else 0) - vote.times
+  total = (@totals.get(context) else 0) - vote.out_of
+  if not 0 <= count <= total { panic("every vote is among the counts") }
+  estimate(count, total, prior, @prior_weight)
+}
