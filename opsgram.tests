@@ -1,4 +1,5 @@
 import random { Rng }
+import tasks
 import ./pattern { Pattern, digits, names, number, one_of, optional, repeat, sequence, text }
 import ./src/marks { unmarked, with_fields }
 import ./src/plain_parser { random_forms, random_message }
@@ -124,6 +125,40 @@ test "a filled packet comes back, but not if it's cut short or added to" (seed: 
 
   for added in [[0], List.filled(block, u8(0)), rng.bytes(block)] {
     expect codec.decode(packet + added, block: block) fails :damaged
+  }
+}
+
+test "a spoiled packet is damaged if its message is within the limit" (seed: Int, block: Block) {
+  var rng = random.new(seed)
+  forms = random_forms(edit rng)
+  codec = random_codec(edit rng, forms)
+  message = random_message(edit rng, forms)
+  packet = codec.encode(message, block)
+  wrongly_filled = codec.encode(message) + [1] + rng.bytes(rng.below(block))
+
+  for max_size in [message.size, message.size + rng.below(20)] {
+    for size in 0..packet.size {
+      expect codec.decode(packet[..size], max_size, block) fails :damaged
+    }
+
+    expect codec.decode(packet + rng.bytes(block), max_size, block) fails :damaged
+    expect codec.decode(wrongly_filled, max_size, block) fails :damaged
+  }
+}
+
+test "a cut packet isn't read as the start of a huge message, even with no limit" {
+  forms = [sequence([text("B"), digits(4, 0, 9999)]), repeat(text("A"), 1 << 50)]
+  codec =
+    Codec.train(Grammar.new(if each(true, false) { forms } else { forms.reversed() }), ["B0000"])
+  limits = tasks.Limits { cpu: :total(1s), memory: 16 << 20 }
+  for code in 0..100 {
+    packet = codec.encode("B{code.zero_pad(4)}")
+    for size in 0..packet.size {
+      expect tasks.isolated(
+        limits: limits,
+        () => codec.decode(packet[..size]),
+      ) fails DecodeError.damaged
+    }
   }
 }
 

@@ -13,7 +13,7 @@ pub fn send(codec: Codec, message: Str, max_size: Size, block: Block) -> Text {
   codec.decode(codec.encode(message, block), max_size, block)
 }
 
-// A packet that was cut short is refused.
+// A packet that was cut short is refused, and as damaged if its message is within the limit.
 pub fn send_cut_short(
   codec: Codec,
   message: Str,
@@ -22,6 +22,7 @@ pub fn send_cut_short(
   block: Block,
 ) -> Text? {
   claim if lost > 0 { fails or result is none }
+  claim if fails :longer_than(_) { message.size > max_size }
 
   packet = codec.encode(message, block)
   if lost > packet.size { return none }
@@ -39,6 +40,7 @@ pub fn send_with_more(
   block: Block,
 ) -> Text {
   claim if added.size > 0 { fails }
+  claim if fails :longer_than(_) { message.size > max_size }
 
   packet = codec.encode(message, block)
   arrived = concat([packet, added])
@@ -55,6 +57,7 @@ pub fn send_with_other_filling(
   block: Block,
 ) -> Text {
   claim if filling.any(byte => byte != 0) or filling.size >= block { fails }
+  claim if fails :longer_than(_) { message.size > max_size }
 
   usual = codec.encode(message)
   arrived = concat([usual, filling])
