@@ -17,7 +17,8 @@
 3. An irregular line never forces the other lines of its message into plain text.
 4. Fixed wording costs nothing, and an ordinary message takes only a few bytes.
 5. A packet that was cut short, or has bytes added to its end, is refused and never misread.
-   With a `block`, the zeros that fill it out are part of the packet.
+   With a `block`, the zeros that fill it out are part of the packet. If its message is within
+   `max_size`, such a packet is always `:damaged`, and never `:longer_than`.
 6. No message or packet crashes or hangs the codec.
 7. With a grammar of up to 100 patterns, a line of up to 250 bytes takes at most a second and 256 MB
    in `encode`, `train`, `classify` or `fields`, however its repeats are nested and limited. On

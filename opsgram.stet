@@ -84,6 +84,11 @@ pub spec fn Codec.carries_in_blocks(self, packet: [u8], message: [u8], block: Bl
   packets.carries(@grammar, @model, packet, message, block)
 }
 
+// Whatever follows them, these bytes could only be the packet of a message that's over the limit.
+pub spec fn Codec.starts_too_long(self, packet: [u8], max_size: Size) -> Bool {
+  packets.starts_too_long(@grammar, @model, packet, max_size)
+}
+
 // Makes a packet of any text. Lines that don't parse travel as plain text. The packet ends with the
 // fewest zeros that make it a whole number of blocks.
 pub fn Codec.encode(self, message: Str, block: Block = 1) -> List<u8> {
@@ -106,9 +111,10 @@ pub fn Codec.encode(self, message: Str, block: Block = 1) -> List<u8> {
   packet
 }
 
-// Returns the message in a packet. A packet that was cut short or added to is always refused, but
-// there's no checksum. A small packet can hold a long message, so give a limit for untrusted input.
-// `block` is the one that `encode` was given, and the zeros that it added are part of the packet.
+// Returns the message in a packet. A packet that was cut short or added to is always refused, as
+// `:damaged` if its message is within `max_size`, but there's no checksum. A small packet can hold
+// a long message, so give a limit for untrusted input. `block` is the one that `encode` was given,
+// and the zeros that it added are part of the packet.
 pub fn Codec.decode(
   self,
   packet: [u8],
@@ -125,6 +131,7 @@ pub fn Codec.decode(
     }
   }
 
+  claim if fails :longer_than(_) { @starts_too_long(packet, max_size) }
   claim never panics
   claim terminates
 
@@ -221,6 +228,22 @@ pub proof fn Codec.only_zeros_follow_a_packet(self, usual: [u8], longer: [u8], b
   }
 
   packets.only_zeros_follow_a_packet(@grammar, @model, usual, longer, block)
+}
+
+// A packet that's cut short or added to only seems too long if its message is.
+pub proof fn Codec.spoiling_adds_no_length(
+  self,
+  packet: [u8],
+  message: [u8],
+  block: Block,
+  arrived: [u8],
+  max_size: Size,
+) {
+  require @carries_in_blocks(packet, message, block)
+  require arrived.is_prefix_of(packet) or packet.is_prefix_of(arrived)
+  claim if @starts_too_long(arrived, max_size) { message.size > max_size }
+
+  packets.spoiling_adds_no_length(@grammar, @model, packet, message, block, arrived, max_size)
 }
 
 // Loading what a codec saved gives that very codec.

@@ -28,6 +28,7 @@ pub fn send_cut_short(
   if lost > packet.size { return none }
   arrived = packet[..packet.size - lost]
   proof codec.no_filled_packet_starts_another(arrived, packet, block)
+  proof codec.spoiling_adds_no_length(packet, message, block, arrived, max_size)
   codec.decode(arrived, max_size, block)
 }
 
@@ -45,6 +46,7 @@ pub fn send_with_more(
   packet = codec.encode(message, block)
   arrived = concat([packet, added])
   proof codec.no_filled_packet_starts_another(packet, arrived, block)
+  proof codec.spoiling_adds_no_length(packet, message, block, arrived, max_size)
   codec.decode(arrived, max_size, block)
 }
 
@@ -62,6 +64,7 @@ pub fn send_with_other_filling(
   usual = codec.encode(message)
   arrived = concat([usual, filling])
   proof codec.only_zeros_follow_a_packet(usual, arrived, block)
+  proof codec.spoiling_adds_no_length(usual, message, 1, arrived, max_size)
   codec.decode(arrived, max_size, block)
 }
 

@@ -21,6 +21,14 @@ spec fn digits(packet: [u8], count: Int) -> Int {
   }
 }
 
+// The most that bytes after the packet's end could add to those digits.
+spec fn leeway_of(packet: [u8], count: Int) -> Int {
+  decreases count
+  claim result >= 0
+
+  if count <= packet.size { 0 } else { leeway_of(packet, count - 1) * 256 + 255 }
+}
+
 // The fractions whose first `shifted + window_bytes` digits are from `low` up to `low + width`.
 pub spec data Interval { low: Int = 0, width: Int = window, shifted: Int = 0 }
 
@@ -74,9 +82,12 @@ spec fn Interval.with_next_digit(self) -> Interval {
   Interval { low: @low * 256, width: @width * 256, shifted: @shifted + 1 }
 }
 
-// The packet's fraction is in the interval, and the packet reaches the window.
+// The packet's fraction is in the interval whatever follows it, and the packet reaches the window.
 pub spec fn Interval.has(self, packet: [u8]) -> Bool {
-  @shifted <= packet.size and @low <= digits(packet, @shifted + window_bytes) < @low + @width
+  count = @shifted + window_bytes
+  @shifted <= packet.size
+    and @low <= digits(packet, count)
+    and digits(packet, count) + leeway_of(packet, count) < @low + @width
 }
 
 // The packet is the one that's sent if no more symbols follow, on a link with such blocks.
@@ -121,6 +132,24 @@ pub proof fn shares_are_apart(interval: Interval, bounds: [u32], a: Int, b: Int,
 pub proof fn endings_stay_inside(interval: Interval, packet: [u8], longer: [u8], block: Block) {
   require interval.ends_as(packet, block), packet.is_prefix_of(longer)
   claim interval.has(longer)
+}
+
+// Bytes that are added to a packet never take it out of an interval.
+pub proof fn longer_packets_stay_inside(interval: Interval, packet: [u8], longer: [u8]) {
+  require interval.has(packet), packet.is_prefix_of(longer)
+  claim interval.has(longer)
+
+  added_bytes_are_within_leeway(packet, longer, interval.shifted + window_bytes)
+}
+
+proof fn added_bytes_are_within_leeway(packet: [u8], longer: [u8], count: Int) {
+  require packet.is_prefix_of(longer)
+  decreases count
+  claim digits(packet, count) <= digits(longer, count)
+  claim digits(longer, count) + leeway_of(longer, count)
+    <= digits(packet, count) + leeway_of(packet, count)
+
+  if count > 0 { added_bytes_are_within_leeway(packet, longer, count - 1) }
 }
 
 // Dividing by the unit finds the share that has a packet.

@@ -103,6 +103,7 @@ proof fn readers_stay_on_course(
         and (identical(told, whole) or not told.is_complete())
     }
   } by {
+    range_coder.endings_stay_inside(interval_of(model, whole), packet, packet, block)
     rivals_agree(model, told, whole, packet)
     choices.starts_lead_on(told, whole)
     if told.answers.size < whole.answers.size {
@@ -122,6 +123,38 @@ proof fn Reader.is_on_course(self, grammar: Grammar, block: Block) {
     if carries(grammar, @model, packet, sent, block) { leads_to(@model, told, packet, sent, block) }
   } by {
     readers_stay_on_course(@model, told, packet, sent, block)
+  }
+}
+
+// Cutting a packet short, or adding to it, can't make its message seem longer than it is.
+pub proof fn spoiling_adds_no_length(
+  grammar: Grammar,
+  model: Model,
+  packet: [u8],
+  message: [u8],
+  block: Block,
+  arrived: [u8],
+  max_size: Size,
+) {
+  require model.covers(grammar), carries(grammar, model, packet, message, block)
+  require arrived.is_prefix_of(packet) or packet.is_prefix_of(arrived)
+  claim if starts_too_long(grammar, model, arrived, max_size) { message.size > max_size }
+
+  spec longer = if arrived.size < packet.size { packet } else { arrived }
+  prove every told: Transcript {
+    every whole: Transcript {
+      if identical(told.grammar, grammar)
+          and told.is_valid()
+          and interval_of(model, told).has(arrived)
+          and is_sent_as(grammar, model, whole, packet, block) {
+        told.message().size <= whole.message().size
+      }
+    }
+  } by {
+    range_coder.longer_packets_stay_inside(interval_of(model, told), arrived, longer)
+    range_coder.endings_stay_inside(interval_of(model, whole), packet, longer, block)
+    rivals_agree(model, told, whole, longer)
+    choices.starts_lead_on(told, whole)
   }
 }
 

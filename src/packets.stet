@@ -36,6 +36,16 @@ pub spec fn is_sent_line_by_line(
   }
 }
 
+// Whatever follows them, these bytes are the range coding of the start of a message over the limit.
+pub spec fn starts_too_long(grammar: Grammar, model: Model, packet: [u8], max_size: Size) -> Bool {
+  any told: Transcript {
+    identical(told.grammar, grammar)
+      and told.is_valid()
+      and interval_of(model, told).has(packet)
+      and told.message().size > max_size
+  }
+}
+
 pub spec fn is_sent_as(
   grammar: Grammar,
   model: Model,
@@ -115,6 +125,7 @@ pub fn read(
     }
   }
 
+  claim if fails choices.TooLong(_) { starts_too_long(grammar, model, packet, max_size) }
   claim never panics
   claim terminates
 

@@ -2,7 +2,8 @@
 //
 // A packet is a fraction in base 256. Each symbol narrows an interval to its own share of it, and
 // the packet is the shortest run of bytes that stays inside the last interval whatever follows it.
-// So no packet is the start of another, which is how the decoder knows that one was cut short.
+// So no packet is the start of another, which is how the decoder knows that one was cut short. It
+// refuses that as soon as a symbol depends on the missing bytes, so it never reads a wrong one.
 //
 // The shares are given as `bounds`, which have to rise, and needn't start at 0. Symbol i has the
 // share from `bounds[i]` to `bounds[i + 1]`.
@@ -147,15 +148,18 @@ pub inline fn fill(take packet: List<u8>, block: Block) -> List<u8> {
 // No encoder wrote these bytes.
 pub data Damaged {}
 
-// `low` and `width` follow the encoder's. The packet's fraction is `offset` above `low`.
+// `low` and `width` follow the encoder's. The packet's fraction is `offset` above `low`, and bytes
+// after its end could add up to `leeway` to that.
 pub type Decoder {
   pub readonly packet: [u8],
   shifted: Size = 0,
   low: InWindow = 0,
   width: Width = window,
   offset: InWindow,
+  leeway: InWindow,
 }
-  claim @shifted <= @packet.size and @offset < @width
+  claim @shifted <= @packet.size and @offset + @leeway < @width
+  claim @leeway == leeway_of(@packet, @shifted + window_bytes)
   claim (digits(@packet, @shifted + window_bytes) - @offset - @low) % window == 0
 
 pub spec fn Decoder.interval(self) -> Interval {
@@ -169,13 +173,17 @@ pub spec fn Decoder.interval(self) -> Interval {
 pub fn Decoder.new(packet: [u8]) -> Decoder {
   claim result.packet == packet and result.interval() == Interval {}
 
-  var offset = 0
-  for at in 0..window_bytes { offset = offset * 256 + digit_at(packet, at) }
+  var offset = 0, leeway = 0
+  for at in 0..window_bytes {
+    offset = offset * 256 + digit_at(packet, at)
+    leeway = leeway * 256 + leeway_at(packet, at)
+  }
 
-  Decoder { packet, offset }
+  Decoder { packet, offset, leeway }
 }
 
-// Returns the symbol whose share has the packet, and fails only if there's none.
+// Returns the symbol whose share has the packet whatever follows it, and fails only if there's
+// none.
 pub inline fn Decoder.next(edit self, bounds: [u32]) -> Size {
   spec before = (old self).interval()
 
@@ -215,10 +223,16 @@ pub inline fn Decoder.next(edit self, bounds: [u32]) -> Size {
   spec share = before.share(bounds, symbol)
   prove before.narrowed(bounds, symbol) == share.zoomed()
   below = unit * (bounds[symbol] - base)
+  width = unit * (bounds[symbol + 1] - bounds[symbol])
   prove below <= @offset < below + share.width
+  if @offset + @leeway >= below + width {
+    proof zooming_adds_nothing(share, @packet)
+    fail Damaged {}
+  }
+
   @offset -= below
   @low = (@low + below) % window
-  @width = unit * (bounds[symbol + 1] - bounds[symbol])
+  @width = width
   prove @interval() == share
   while @width < min_width {
     invariant @packet == old @packet and @interval().zoomed() == share.zoomed()
@@ -245,12 +259,13 @@ pub fn Decoder.finish(self, block: Block) {
 
 fn Decoder.shift(edit self) {
   require @width < min_width
-  claim fails == (old @shifted == @packet.size)
-  claim if succeeds { @width == old @width * 256 }
-  claim if succeeds { @interval() == (old self).interval().with_next_digit() }
+  claim @width == old @width * 256
+  claim @interval() == (old self).interval().with_next_digit()
 
-  if @shifted == @packet.size { fail Damaged {} }
+  // Were the whole window past the packet's end, the leeway would be wider than the interval.
+  prove @shifted < @packet.size
   @offset = @offset * 256 + digit_at(@packet, @shifted + window_bytes)
+  @leeway = @leeway * 256 + leeway_at(@packet, @shifted + window_bytes)
   @low = (@low % min_width) << 8
   @width <<= 8
   @shifted += 1
@@ -258,3 +273,7 @@ fn Decoder.shift(edit self) {
 
 // The window reaches past the packet's end, where a fraction's digits are zeros.
 fn digit_at(packet: [u8], at: Int) -> u8 { packet.get(at) else 0 }
+
+fn leeway_at(packet: [u8], at: Int) -> u8 {
+  if at < packet.size { 0 } else { 255 }
+}
