@@ -26,6 +26,18 @@ fn measure_marked(title: Str, form: Pattern, line: Text, fields: Size) {
   if codec.decode(packet) != line { panic("a line didn't come back") }
 }
 
+// Each sample counts twice, so that its values can be trusted. The first is the line that's sent.
+fn measure_packet(title: Str, form: Pattern, samples: [Text]) {
+  limits = tasks.Limits { cpu: :total(1s), memory: 256 << 20 }
+  codec = Codec.train(Grammar.new([form]), samples.repeat(2))
+  line = samples[0]
+  started = Clock.monotonic()
+  packet = tasks.isolated(limits: limits, () => codec.encode(line))
+  received = tasks.isolated(limits: limits, () => codec.decode(packet))
+  Console.print("{title}, encoded and decoded: {Clock.monotonic() - started}")
+  if received != line { panic("a line didn't come back") }
+}
+
 fn run_of_as(count: Size) -> Text { "A".repeat(count) }
 
 fn nest_then_bs(depth: Int) -> Pattern {
@@ -67,4 +79,14 @@ fn main() {
   // A long value mustn't be looked up again for each choice.
   long = sequence([field("x", repeat(text("A"))), given("x", repeat(text("B")))])
   measure_marked("a long value", long, run_of_as(200_000) + "B".repeat(200_000), fields: 1)
+
+  big = names(List.filled_by(100_000, i => if i == 0 { "" } else { "N{i}" }))
+  big_round = sequence(List.filled(90, big) + [text("A")])
+  keyed = sequence([field("k", text("K")), given("k", repeat(big_round, 1))])
+  line = "K" + run_of_as(249)
+  measure_packet("90 lists of 100,000 names", keyed, [line])
+
+  // Here the key does predict the names, so its counts can't be left out of the model.
+  two_keys = sequence([field("k", names(["K", "J"])), given("k", repeat(big_round, 1))])
+  measure_packet("the same with two keys", two_keys, [line, "J{"N1".repeat(90)}A"])
 }

@@ -247,3 +247,20 @@ test "with any 100 patterns, a line of 250 bytes takes its earliest form within 
 
   expect taken.size == 3
 }
+
+// Each sample counts twice, so that its values can be trusted. Each end has the limits to itself.
+fn expect_quick_packet(forms: [Pattern], samples: [Text], message: Str) {
+  codec = Codec.train(Grammar.new(forms), samples.repeat(2))
+  promised = tasks.Limits { cpu: :total(1s), memory: 256 << 20 }
+  packet = tasks.isolated(limits: promised, () => codec.encode(message))
+  expect tasks.isolated(limits: promised, () => codec.decode(packet)) == message
+}
+
+// test/hard_lines.sh has this with lists of 100,000.
+test "long lists inside a given don't stall a short line" {
+  big = names(List.filled_by(10_000, i => if i == 0 { "" } else { "N{i}" }))
+  round = sequence(List.filled(90, big) + [text("A")])
+  form = sequence([field("k", names(["K", "J"])), given("k", repeat(round, 1))])
+  line = "K" + run_of_as(249)
+  expect_quick_packet([form], [line, "J{"N1".repeat(90)}A"], line)
+}
