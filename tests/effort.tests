@@ -5,7 +5,7 @@ import opsgram { Codec, Grammar }
 import random { Rng }
 import tasks
 import opsgram/pattern {
-  Pattern, field, given, names, number, one_of, optional, repeat, sequence, text,
+  Pattern, digits, field, given, names, number, one_of, optional, repeat, sequence, text,
 }
 
 // Each line here needs less than a tenth of these.
@@ -263,4 +263,20 @@ test "long lists inside a given don't stall a short line" {
   form = sequence([field("k", names(["K", "J"])), given("k", repeat(round, 1))])
   line = "K" + run_of_as(249)
   expect_quick_packet([form], [line, "J{"N1".repeat(90)}A"], line)
+}
+
+// A line of 250 bytes on 100 patterns has up to 25,000 choices, so that many get a second here.
+test "a choice by value is quick, however long its list and however much the value has had" {
+  size = each(10, 1000, 40_000)
+  words = List.filled_by(size, i => i.zero_pad(5))
+  (part, choices_per_round) = each((names(words), 2), (digits(5, 0, size - 1), 6))
+  forms = [field("k", names(["K", "J"])), given("k", repeat(part, 1))]
+
+  // Each key has had one word of its own, or half of them all.
+  had = each(1, size / 2)
+  samples: List<Text> = ["K\n{words[..had].join("")}", "J\n{words[size - had..].join("")}"]
+
+  var rng = random.new(1)
+  rounds = List.filled_by(25_000 / choices_per_round, _ => words[rng.below(size)])
+  expect_quick_packet(forms, samples, "K\n{rounds.join("")}")
 }
