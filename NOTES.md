@@ -21,8 +21,9 @@
    `max_size`, such a packet is always `:damaged`, and never `:longer_than`.
 6. No message or packet crashes or hangs the codec.
 7. With a grammar of up to 100 patterns, a line of up to 250 bytes takes at most a second and 256 MB
-   in `encode`, `train`, `classify` or `fields`, however its repeats are nested and limited. On
-   longer lines, a further level of nesting never multiplies the work.
+   in `encode`, `train`, `classify` or `fields`, however its repeats are nested and limited, and
+   however long its lists are. So does its packet in `decode`. That's apart from making the codec's
+   own tables. On longer lines, a further level of nesting never multiplies the work.
 8. A later build makes the same packets, saved models and fingerprints as an earlier one. The one
    exception is training a grammar that has a `given`, on samples that repeat a choice there. Even
    then, every build loads the models that the others saved, and codes with them alike.

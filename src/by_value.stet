@@ -1,13 +1,26 @@
 // The odds of a choice that's given a field, once that field has a value.
 //
 // The value's counts are blended with the odds that the choice would have without `given`. A table
-// for each value could take the values times the options in memory, so the model only keeps the
-// counts, and makes a table as the choice is coded.
+// for each value could take the values times the options in memory, and making one for each choice
+// would be slow on a long list. So the model only keeps the counts, and works out just the bounds
+// that the range coder asks for.
 
 part of model
 
-// A site's `tallies` are as in `Counts.by_value`. Its usual odds count for `prior_weight` samples.
-data ValueCounts { contexts: Size, tallies: List<Tally>, prior_weight: Weight }
+// A site's `tallies` are as in `Counts.by_value`, and `sums` has the total of those before each
+// one, and then of them all. Its usual odds count for `prior_weight` samples.
+type ValueCounts { contexts: Size, tallies: List<Tally>, sums: List<Size>, prior_weight: Weight }
+  claim can_be_searched(@tallies, @sums)
+
+spec fn can_be_searched(tallies: [Tally], sums: [Size]) -> Bool {
+  sums.size == tallies.size + 1
+    and (every j in 0..sums.size {
+      every i in 0..j { sums[i] <= sums[j] }
+    })
+    and every j in 0..tallies.size {
+      every i in 0..j { tallies[i].is_before(tallies[j]) }
+    }
+}
 
 // The values that a message has given its fields so far, as the model numbers them. One that the
 // samples never had is as good as none.
@@ -34,95 +47,153 @@ pub fn Values.set(edit self, model: Model, field: FieldId, text: [u8]) {
 
 fn Values.of(self, field: FieldId) -> Size? { try @ids.get(field) }
 
-// The bounds for the value that a question is given, or none if the model's usual ones apply.
-pub inline fn Values.bounds(
-  self,
-  model: Model,
-  grammar: Grammar,
-  question: Question,
-) -> List<u32>? {
+// The shares for the value that a question is given, or none if the model's usual ones apply.
+pub inline fn Values.blend(self, model: Model, grammar: Grammar, question: Question) -> Blend? {
+  from model
   proved require model.covers(grammar), question.fits(grammar)
 
   // This is all that a grammar without fields pays for them.
   if @ids.is_empty() { return none }
   field = try grammar.sites[question.site].given
-  model.bounds_given(question, try @of(field))
+  model.blend_given(question, try @of(field))
 }
 
-// What `bounds` would be for a value, or none if the samples never had the value at this question.
-pub fn Model.bounds_given(self, question: Question, value: Size) -> List<u32>? {
+// A question's shares for a value, or none if the samples never had the value at this question.
+pub fn Model.blend_given(self, question: Question, value: Size) -> Blend? {
   proved require @has_options_for(question)
-  claim if result is some(bounds) {
-    rises(bounds) and bounds.size == question.last - question.first + 2
+  claim if result is some(blend) {
+    rises(blend.bounds()) and blend.bounds().size == question.last - question.first + 2
   }
 
   claim never panics
   claim terminates
 
   counts = @by_value[question.site]
-  row = row_of(counts.tallies, i128(value) * counts.contexts + question.context)
-  if row.is_empty() { return none }
-
-  var bounds = blend_table(row, @sites[question.site].table(question.context), counts.prior_weight)
-  bounds.truncate(question.last + 2)
-  bounds.remove_range(0, question.first)
-  bounds
+  usual = @sites[question.site].table(question.context)
+  blend = try counts.blend(i128(value) * counts.contexts + question.context, usual, question)
+  proof blend.rises_throughout()
+  blend
 }
 
 pub spec fn Model.has_options_for(self, question: Question) -> Bool {
   question.site < @sites.size and question.first <= question.last < @sites[question.site].options
 }
 
-fn row_of(tallies: [Tally], context: i128) -> [Tally] {
-  claim total_of(result) <= total_of(tallies)
-
-  later = tallies[tallies.partition_point(tally => tally.context < context)..]
-  later[..later.find_where(tally => tally.context != context) else later.size]
+// The shares of the options from `first` to `last`, as `blend` and then `SiteTables.add` would make
+// them. `row` and `sums` are one context's part of a `ValueCounts`. The `usual` bounds share what
+// the row leaves, and `scale` takes them there. It has 32 bits after the point.
+pub type Blend {
+  row: [Tally],
+  sums: [Size],
+  prior_weight: Weight,
+  usual: [u32],
+  scale: Int,
+  first: Size,
+  last: Size,
 }
+  claim can_be_searched(@row, @sums) and every tally in @row { tally.context == @row[0].context }
+  claim rises(@usual) and Options.of(@usual.size - 1) is not none
+  claim @first <= @last < @usual.size - 1
+  claim 0 <= @scale and @usual[@usual.size - 1] * @scale <= left_by(@sums, @prior_weight) << 32
 
-// As `blend` and then `SiteTables.add`, but from a table, and with no division for each option.
-fn blend_table(row: [Tally], usual: [u32], prior_weight: Weight) -> List<u32> {
-  proved require total_of(row) <= max_total, rises(usual), Options.of(usual.size - 1) is not none
-  claim rises(result) and result.size == usual.size
-  claim never panics
-
-  options = usual.size - 1
-  total = total_count(row)
-  floor = reserve / options + 1
-
-  // The usual odds share what the row leaves. `scale` has 32 bits after the point.
-  left = certain - estimate(total, total, 0, prior_weight)
-  scale = (left << 32) / usual[options]
-
-  spec whole = total + prior_weight
-  var bounds = List.filled(usual.size, u32(0)), used = 0, counted = 0, learned = 0
-  for option, bound in usual {
-    invariant bounds.size == usual.size and 0 <= used <= row.size
-    invariant counted == total_of(row[..used]) and 0 <= counted <= total
-    invariant learned == counted * certain / whole and 0 <= learned <= certain - left
-    invariant every i in 0..option {
-      bounds[i] < ((usual[option - 1] * scale) >> 32) + learned + option * floor
-    }
-
-    invariant every j in 0..option {
-      every i in 0..j { bounds[i] < bounds[j] }
-    }
-
-    prove 0 <= bound * scale <= usual[options] * scale <= left << 32
-    prove if option > 0 { usual[option - 1] * scale <= bound * scale }
-    prove 0 <= option * floor <= options * floor <= reserve + options
-    bounds[option] = u32(((bound * scale) >> 32) + learned + option * floor)
-    if row.get(used) is some(tally) and tally.option == option {
-      prove counted + tally.count == total_of(row[..used + 1]) <= total
-      proof shares_grow(counted, counted + tally.count, whole)
-      proof shares_grow(counted + tally.count, total, whole)
-      used += 1
-      counted += tally.count
-      learned = estimate(counted, total, 0, prior_weight)
-    }
+fn ValueCounts.blend(self, context: i128, usual: [u32], question: Question) -> Blend? {
+  proved require rises(usual), Options.of(usual.size - 1) is not none
+  proved require question.first <= question.last < usual.size - 1
+  claim if result is some(blend) {
+    blend.first == question.first and blend.last == question.last
   }
 
-  bounds
+  claim never panics
+
+  start = @tallies.partition_point(tally => tally.context < context)
+
+  // A row has at most one tally for each option.
+  options = usual.size - 1
+  size = @tallies[start..].first_items(options).partition_point(tally => tally.context <= context)
+  if size == 0 { return none }
+
+  sums = @sums[start..start + size + 1]
+  Blend {
+    row: @tallies[start..start + size],
+    sums,
+    prior_weight: @prior_weight,
+    usual,
+    scale: (left_by(sums, @prior_weight) << 32) / usual[options],
+    first: question.first,
+    last: question.last,
+  }
+}
+
+pub Blend is Shares {
+  spec fn bounds(self) -> [u32] {
+    List.filled_by(@last - @first + 2, at => @bound_of(@first + at))
+  }
+
+  inline fn symbols(self) -> Size { @last - @first + 1 }
+  inline fn bound(self, at: Size) -> u32 { @bound_of(@first + at) }
+}
+
+fn Blend.bound_of(self, option: Int) -> u32 {
+  proved require 0 <= option < @usual.size
+  claim never panics
+  claim terminates
+
+  earlier = @row.partition_point(tally => tally.option < option)
+  options = @usual.size - 1
+  floor = reserve / options + 1
+  proof learning_grows(@sums, earlier, @row.size, @prior_weight)
+  prove 0 <= @usual[option] * @scale <= @usual[options] * @scale
+  prove 0 <= option * floor <= options * floor <= reserve + options
+  u32(((@usual[option] * @scale) >> 32) + learned(@sums, earlier, @prior_weight) + option * floor)
+}
+
+// The share of a row's first so many tallies.
+fn learned(sums: [Size], tallies: Size, prior_weight: Weight) -> Int {
+  proved require tallies < sums.size and sums[0] <= sums[tallies] <= sums[sums.size - 1]
+  claim 0 <= result <= certain
+  claim never panics
+
+  estimate(sums[tallies] - sums[0], sums[sums.size - 1] - sums[0], 0, prior_weight)
+}
+
+fn left_by(sums: [Size], prior_weight: Weight) -> Int {
+  proved require sums.size > 0 and sums[0] <= sums[sums.size - 1]
+
+  certain - learned(sums, sums.size - 1, prior_weight)
+}
+
+proof fn Blend.rises_throughout(self) {
+  claim rises(@bounds())
+
+  prove every j in @first..@last + 2 {
+    every i in @first..j { @bound_of(i) < @bound_of(j) }
+  } by {
+    @rises_between(i, j)
+  }
+}
+
+proof fn Blend.rises_between(self, lower: Int, higher: Int) {
+  require 0 <= lower < higher < @usual.size
+  claim @bound_of(lower) < @bound_of(higher)
+
+  spec fewer = @row.partition_point(tally => tally.option < lower)
+  spec more = @row.partition_point(tally => tally.option < higher)
+  spec floor = reserve / (@usual.size - 1) + 1
+  prove fewer <= more
+  learning_grows(@sums, fewer, more, @prior_weight)
+  prove @usual[lower] * @scale <= @usual[higher] * @scale
+  prove lower * floor < higher * floor
+}
+
+proof fn learning_grows(sums: [Size], fewer: Size, more: Size, prior_weight: Weight) {
+  require fewer <= more < sums.size and sums[0] <= sums[fewer] <= sums[more] <= sums[sums.size - 1]
+  claim learned(sums, fewer, prior_weight) <= learned(sums, more, prior_weight)
+
+  shares_grow(
+    sums[fewer] - sums[0],
+    sums[more] - sums[0],
+    sums[sums.size - 1] - sums[0] + prior_weight,
+  )
 }
 
 proof fn shares_grow(less: Int, more: Int, whole: Int) {
@@ -136,13 +207,20 @@ const price_of_trust = 1 << (log_fraction_bits - 1)
 
 fn ValueCounts.new(site: Site, usual: SiteTables, tallies: [Tally]) -> ValueCounts {
   proved require usual.cover(site.options), can_be_blended(tallies, site.options)
-  proved require tallies.is_empty() or site.contexts > 0
+  proved require tallies.is_empty() or site.contexts > 0, are_in_order(tallies)
   claim result.tallies == tallies
   claim never panics
 
   priors = tallies.map(tally => usual.chance(tally.context % site.contexts, tally.option))
   prior_weight = best_prior_weight(tallies, priors, price_of_trust)
-  ValueCounts { contexts: site.contexts, tallies, prior_weight }
+  var sums: List<Size> = [0]
+  for done, tally in tallies {
+    invariant can_be_searched(tallies[..done], sums) and sums[done] == total_of(tallies[..done])
+
+    sums.push(sums[done] + tally.count)
+  }
+
+  ValueCounts { contexts: site.contexts, tallies, sums, prior_weight }
 }
 
 fn SiteTables.chance(self, context: Size, option: Size) -> Int {

@@ -67,11 +67,15 @@ pub spec fn fit_site(tallies: [Tally], site: Site, copies: Size) -> Bool {
   (every tally in tallies {
     tally.context < copies * site.contexts and tally.option < site.options
   })
-    and (every i in 1..tallies.size { tallies[i - 1].is_before(tallies[i]) })
+    and are_in_order(tallies)
     and tallies.sum(tally => tally.count) <= max_total
 }
 
-fn Tally.is_before(self, other: Tally) -> Bool {
+pub spec fn are_in_order(tallies: [Tally]) -> Bool {
+  every i in 1..tallies.size { tallies[i - 1].is_before(tallies[i]) }
+}
+
+pub fn Tally.is_before(self, other: Tally) -> Bool {
   (@context, @option) < (other.context, other.option)
 }
 

@@ -8,9 +8,9 @@
 part by_value, trust
 
 import ./choices { Question, RecentBytes, Setting }
-import ./counts { Census, Counts, Tally, Vote, max_total }
+import ./counts { Census, Counts, Tally, Vote, are_in_order, max_total }
 import ./grammar { FieldId, Grammar, Options, Site, plain_byte_site }
-import ./range_coder { rises }
+import ./range_coder { Shares, rises }
 
 // Odds are fractions of this.
 const certain = 1 << 30
@@ -38,7 +38,6 @@ pub type Model {
   claim plain_byte_site < @sites.size and @sites[plain_byte_site].cover(256)
   claim every tables in @sites { tables.cover(tables.options) }
   claim @by_value.size == @sites.size
-  claim every counts in @by_value { total_of(counts.tallies) <= max_total }
 
 // Every site has a table for every context, which gives each of its options a share.
 pub spec fn Model.covers(self, grammar: Grammar) -> Bool {

@@ -152,13 +152,56 @@ fn random_row(edit rng: random.Rng, options: Size) -> List<Tally> {
   row
 }
 
+// The row is put between two others, which mustn't affect it.
+fn blended_bounds(row: [Tally], usual: [u32], weight: Weight, question: Question) -> List<u32>? {
+  site = Site { options: usual.size - 1, contexts: 3 }
+  tallies = [Tally { context: 0, option: 0, count: 5 }].list()
+    + row.map(tally => Tally { ..tally, context: 1 })
+    + [Tally { context: 2, option: 0, count: 7 }]
+  counts = ValueCounts {
+    ..ValueCounts.new(site, SiteTables.new(site, []), tallies),
+    prior_weight: weight,
+  }
+
+  blend = try counts.blend(1, usual, question)
+  List.filled_by(blend.symbols() + 1, at => blend.bound(at))
+}
+
+// Every bound in turn, as the builds that made a whole table for each choice worked them out.
+fn whole_table(row: [Tally], usual: [u32], weight: Weight) -> List<u32> {
+  options = usual.size - 1
+  whole = i128(row.sum(tally => tally.count)) + weight
+  left = certain - (whole - weight) * certain / whole
+  scale = (left << 32) / usual[options]
+  List.filled_by(usual.size, option => {
+    counted = row.filter(tally => tally.option < option).sum(tally => i128(tally.count))
+    floors = option * (reserve / options + 1)
+    u32(((usual[option] * scale) >> 32) + counted * certain / whole + floors)
+  })
+}
+
+test "a value's bounds are exactly those of its whole table" (seed: Int) {
+  var rng = random.new(seed)
+  options = rng.between(2, 60)
+  usual = SiteTables.new(Site { options, contexts: 1 }, random_row(edit rng, options)).bounds
+  row = random_row(edit rng, options)
+  weight = 1 << rng.below(17)
+  first = rng.below(options)
+  last = rng.between(first, options - 1)
+  bounds = blended_bounds(row, usual, weight, Question { site: 0, first, last })
+  expect (bounds is none) == row.is_empty()
+  if bounds is some(found) {
+    expect found == whole_table(row, usual, weight)[first..last + 2]
+  }
+}
+
 test "a value's table blends its counts with the usual odds, and starves no option" (seed: Int) {
   var rng = random.new(seed)
   options = rng.between(2, 60)
   usual = SiteTables.new(Site { options, contexts: 1 }, random_row(edit rng, options)).bounds
   row = random_row(edit rng, options)
   weight = 1 << rng.below(17)
-  bounds = blend_table(row, usual, weight)
+  bounds = blended_bounds(row, usual, weight, Question { site: 0, last: options - 1 }) else return
   for option in 0..options {
     count = row.first_where(tally => tally.option == option)?.count else 0
     prior = F64(usual[option + 1] - usual[option]) / F64(usual[options])

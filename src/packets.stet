@@ -5,7 +5,7 @@ part packet_lemmas
 import ./choices { Answer, Answerer, Question, Script, Setting, Transcript }
 import ./grammar { FieldId, Grammar }
 import ./model { Model, Values, every_answer_has_a_share }
-import ./range_coder { Block, Damaged, Decoder, Encoder, Interval, rises }
+import ./range_coder { Block, Damaged, Decoder, Encoder, Interval, Shares, Table, rises }
 
 // The packet is the range coding of some answers that make the message, in whole blocks.
 pub spec fn carries(
@@ -92,7 +92,8 @@ spec fn shares_of(model: Model, told: Transcript, question: Question) -> [u32] {
   if not model.has_options_for(question) { return usual }
   field = told.grammar.sites.get(question.site)?.given else return usual
   value = model.value_of(field, told.settings()) else return usual
-  model.bounds_given(question, value) else usual
+  blend = model.blend_given(question, value) else return usual
+  blend.bounds()
 }
 
 pub fn write(grammar: Grammar, model: Model, message: Str) -> List<u8> {
@@ -159,10 +160,10 @@ Writer is Answerer {
     option = @script.answer(grammar, question)
     if question.has_one_answer() { return option }
 
-    if @values.bounds(@model, grammar, question) is some(bounds) {
-      @encoder.put(bounds, option - question.first)
+    if @values.blend(@model, grammar, question) is some(blend) {
+      @encoder.put(blend, option - question.first)
     } else {
-      @encoder.put(@model.bounds(question), option - question.first)
+      @encoder.put(Table { stored: @model.bounds(question) }, option - question.first)
     }
 
     option
@@ -199,15 +200,15 @@ Reader is Answerer {
   inline fn answer(edit self, grammar: Grammar, question: Question) -> Size fails Damaged {
     claim never panics
 
-    // The usual bounds rise. `Values.bounds` sees to those for a value.
+    // The usual bounds rise. `Values.blend` sees to those for a value.
     proof every_answer_has_a_share(@model, grammar, question)
     option = question.first
       + if question.has_one_answer() {
         0
-      } else if @values.bounds(@model, grammar, question) is some(bounds) {
-        @decoder.next(bounds)
+      } else if @values.blend(@model, grammar, question) is some(blend) {
+        @decoder.next(blend)
       } else {
-        @decoder.next(@model.bounds(question))
+        @decoder.next(Table { stored: @model.bounds(question) })
       }
 
     spec told = @transcript(grammar)

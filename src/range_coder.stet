@@ -20,6 +20,28 @@ const min_width = 1 << 48
 type InWindow = Int where 0 <= it < window
 type Width = Int where 0 < it <= window
 
+// Where a symbol's bounds come from. The coder only asks for a few, so they needn't all be stored.
+internal trait Shares {
+  spec bounds(self) -> [u32]
+
+  symbols(self) -> Size
+    proved require rises(@bounds())
+    claim result == @bounds().size - 1
+
+  bound(self, at: Size) -> u32
+    proved require at < @bounds().size
+    claim result == @bounds()[at]
+}
+
+pub data Table { stored: [u32] }
+
+pub Table is Shares {
+  spec fn bounds(self) -> [u32] { @stored }
+
+  inline fn symbols(self) -> Size { @stored.size - 1 }
+  inline fn bound(self, at: Size) -> u32 { @stored[at] }
+}
+
 // The interval starts at `low` in the window, after the bytes in `packet`.
 pub type Encoder { low: InWindow = 0, width: Width = window, packet: List<u8> = [] }
 
@@ -33,17 +55,19 @@ pub fn Encoder.new() -> Encoder {
   Encoder {}
 }
 
-pub inline fn Encoder.put(edit self, bounds: [u32], symbol: Size) {
-  require symbol + 1 < bounds.size, bounds[symbol] < bounds[symbol + 1]
-  proved require @interval().is_valid(), rises(bounds)
+internal inline fn Encoder.put(edit self, shares: any Shares, symbol: Size) {
+  spec bounds = shares.bounds()
+
+  proved require @interval().is_valid(), rises(bounds), symbol + 1 < bounds.size
   claim @interval() == (old self).interval().narrowed(bounds, symbol)
   claim never panics
 
   spec share = @interval().share(bounds, symbol)
-  base = bounds[0]
-  unit = @width / (bounds[bounds.size - 1] - base)
-  @raise(unit * (bounds[symbol] - base))
-  @width = unit * (bounds[symbol + 1] - bounds[symbol])
+  base = shares.bound(0)
+  start = shares.bound(symbol)
+  unit = @width / (shares.bound(shares.symbols()) - base)
+  @raise(unit * (start - base))
+  @width = unit * (shares.bound(symbol + 1) - start)
   while @width < min_width {
     invariant @interval().zoomed() == share.zoomed()
     decreases window - @width
@@ -184,8 +208,9 @@ pub fn Decoder.new(packet: [u8]) -> Decoder {
 
 // Returns the symbol whose share has the packet whatever follows it, and fails only if there's
 // none.
-pub inline fn Decoder.next(edit self, bounds: [u32]) -> Size {
+internal inline fn Decoder.next(edit self, shares: any Shares) -> Size {
   spec before = (old self).interval()
+  spec bounds = shares.bounds()
 
   proved require before.is_valid(), rises(bounds)
   claim @packet == old @packet and @interval().has(@packet)
@@ -200,8 +225,8 @@ pub inline fn Decoder.next(edit self, bounds: [u32]) -> Size {
   claim never panics
   claim terminates
 
-  base = bounds[0]
-  total = bounds[bounds.size - 1] - base
+  base = shares.bound(0)
+  total = shares.bound(shares.symbols()) - base
   unit = @width / total
   point = @offset / unit
   prove every other in 0..bounds.size - 1 {
@@ -214,7 +239,7 @@ pub inline fn Decoder.next(edit self, bounds: [u32]) -> Size {
 
   if point >= total { fail Damaged {} }
 
-  symbol = bounds[1..].partition_point(bound => bound <= point + base)
+  symbol = symbol_at(shares, point + base)
   prove symbol < bounds.size - 1 and bounds[symbol] <= point + base < bounds[symbol + 1]
   prove every other in 0..bounds.size - 1 {
     if before.narrowed(bounds, other).has(@packet) { other == symbol }
@@ -222,8 +247,9 @@ pub inline fn Decoder.next(edit self, bounds: [u32]) -> Size {
 
   spec share = before.share(bounds, symbol)
   prove before.narrowed(bounds, symbol) == share.zoomed()
-  below = unit * (bounds[symbol] - base)
-  width = unit * (bounds[symbol + 1] - bounds[symbol])
+  start = shares.bound(symbol)
+  below = unit * (start - base)
+  width = unit * (shares.bound(symbol + 1) - start)
   prove below <= @offset < below + share.width
   if @offset + @leeway >= below + width {
     proof zooming_adds_nothing(share, @packet)
@@ -242,6 +268,27 @@ pub inline fn Decoder.next(edit self, bounds: [u32]) -> Size {
   }
 
   symbol
+}
+
+// A binary search for the symbol whose share has the point.
+inline fn symbol_at(shares: any Shares, point: Int) -> Size {
+  spec bounds = shares.bounds()
+
+  proved require rises(bounds), bounds[0] <= point < bounds[bounds.size - 1]
+  claim result < bounds.size - 1 and bounds[result] <= point < bounds[result + 1]
+
+  var first: Size = 0, count = shares.symbols()
+  while count > 1 {
+    invariant count > 0 and first + count < bounds.size
+    invariant bounds[first] <= point < bounds[first + count]
+    decreases count
+
+    half = count / 2
+    if shares.bound(first + half) <= point { first += half }
+    count -= half
+  }
+
+  first
 }
 
 // Fails unless the packet ends just as the encoder would have ended it here, and is filled out as

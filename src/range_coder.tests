@@ -4,13 +4,13 @@ data Step { bounds: List<u32>, symbol: Size }
 
 fn encode(steps: [Step]) -> List<u8> {
   var encoder = Encoder.new()
-  for step in steps { encoder.put(step.bounds, step.symbol) }
+  for step in steps { encoder.put(Table { stored: step.bounds }, step.symbol) }
   encoder.finish()
 }
 
 fn decode(packet: [u8], steps: [Step]) -> List<Size> {
   var decoder = Decoder.new(packet), symbols = List<Size>()
-  for step in steps { symbols.push(decoder.next(step.bounds)) }
+  for step in steps { symbols.push(decoder.next(Table { stored: step.bounds })) }
   decoder.finish(block: 1)
   symbols
 }

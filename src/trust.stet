@@ -54,7 +54,7 @@ type SiteOdds { site: Site, overall: Layer, by_context: Layer, by_value: Layer }
 
 fn SiteOdds.new(site: Site, by_site: [Tally], by_value: [Tally]) -> SiteOdds {
   proved require can_be_blended(by_site, site.options), can_be_blended(by_value, site.options)
-  proved require by_value.is_empty() or site.contexts > 0
+  proved require by_value.is_empty() or site.contexts > 0, are_in_order(by_value)
 
   usual = SiteTables.new(site, by_site)
   SiteOdds {
