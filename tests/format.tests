@@ -116,3 +116,12 @@ test "a model that trusts the repeats within a sample still loads, with the same
     expect current.decode(from_hex(packet) else panic("it's all hex")) == message
   }
 }
+
+// README.md warns that such a remark can be read back from these bytes.
+test "a plain line is saved as each of its bytes, with the two before it" {
+  messages: List<Text> = List.filled(1000, "MVT") + ["SI DOOR CODE 4719"]
+  expect hex(Codec.train(Grammar.new([text("MVT")]), messages).save())
+    == "4f504731506f6020020001010002e807020300010600e807010000010012005301534901b4403701c3404f01c4"
+      + "404f01b9620a01b7683101b16e3901cf86014401c588012001cf88014f01a08a013401a092014401c49e014501cf"
+      + "9e015201d29e012001a0a4014301c9a6012001823cb29d"
+}
