@@ -1,7 +1,8 @@
 // Which value a choice is given, and what's learned from it, as packets' sizes show them.
 
+import codec { hex }
 import opsgram { Codec, Grammar }
-import opsgram/pattern { Pattern, digits, field, given, names, repeat, sequence, text }
+import opsgram/pattern { Pattern, digits, field, given, names, number, repeat, sequence, text }
 
 fn trained(forms: [Pattern], messages: [Text], copies: Size) -> Codec {
   grammar = Grammar.new(forms)
@@ -46,4 +47,20 @@ test "a later value replaces an earlier one, even if the samples never had it" {
   expect size_of("K2\nK3\n{threes}", codec) == 5
   expect size_of("K1\nK3\n{threes}", codec) == 5
   expect size_of("K2\nK1\n{threes}", codec) > 20
+}
+
+test "each digit of an unusual number costs at most about a byte over even odds" {
+  flight = number(1, 9999)
+  fuel = sequence([text("FUEL "), digits(5, 0, 99_999)])
+  usual: Text = "BA117\nFUEL 06400"
+  marked =
+    trained([sequence([text("BA"), field("flight", flight)]), given("flight", fuel)], [usual], 365)
+  expect size_of(usual, marked) == 1
+  expect size_of("BA117\nFUEL 12355", marked) == 7
+  for figure in 0..100_000 {
+    expect size_of("BA117\nFUEL {figure.zero_pad(5)}", marked) <= 8
+  }
+
+  unmarked = trained([sequence([text("BA"), flight]), fuel], [usual], 365)
+  expect hex(unmarked.encode("BA117\nFUEL 12355")) == "fc01b41560b1a6"
 }
