@@ -1,13 +1,7 @@
 # Notes
 
 ## Open questions
-- Does any link add whole blocks of zeros to a packet, or drop zeros from its end? The ticket on
-  blocks has `decode` pass over "the zero bytes that follow the usual packet", but passing over any
-  number of them would break rule 5. So it takes just those that `encode` adds. With a block of 4,
-  `19 70 cf 00` is read, while `19 70 cf` and `19 70 cf 00 00 00 00 00` are `:damaged`.
-- Did that ticket's case 4 mean CR LF after both lines? It says that the usual packet has 17 bytes,
-  but as written its message has always taken 16, and rule 8 keeps it so. A block of 8 adds nothing
-  to that. With two CR LFs it takes 17, and gets the case's 7 zeros.
+None.
 
 ## Rules that must always hold
 1. Every message comes back character for character, with its leading zeros, typing mistakes and
@@ -52,6 +46,7 @@
 - A message is UTF-8 text, and a packet that decodes to anything else is damaged.
 - `decode` stops as soon as a message is over `max_size`, so that's `:longer_than` even if the
   packet's filling is wrong too.
+- Links check their frames. They never add zeros, drop them, or put them in place of lost bytes.
 - A field's name can be any text but the empty one, and names are compared exactly.
 - A `given` may come before its `field`, and is accepted even if no line could ever set that field.
 - A value is remembered even if only one sample had it. But a `given` is only trusted at a choice as
