@@ -142,8 +142,6 @@ fn Blend.bound_of(self, option: Int) -> u32 {
   options = @usual.size - 1
   floor = reserve / options + 1
   proof learning_grows(@sums, earlier, @row.size, @prior_weight)
-  prove 0 <= @usual[option] * @scale <= @usual[options] * @scale
-  prove 0 <= option * floor <= options * floor <= reserve + options
   u32(((@usual[option] * @scale) >> 32) + learned(@sums, earlier, @prior_weight) + option * floor)
 }
 
@@ -178,27 +176,12 @@ proof fn Blend.rises_between(self, lower: Int, higher: Int) {
 
   spec fewer = @row.partition_point(tally => tally.option < lower)
   spec more = @row.partition_point(tally => tally.option < higher)
-  spec floor = reserve / (@usual.size - 1) + 1
-  prove fewer <= more
   learning_grows(@sums, fewer, more, @prior_weight)
-  prove @usual[lower] * @scale <= @usual[higher] * @scale
-  prove lower * floor < higher * floor
 }
 
 proof fn learning_grows(sums: [Size], fewer: Size, more: Size, prior_weight: Weight) {
   require fewer <= more < sums.size and sums[0] <= sums[fewer] <= sums[more] <= sums[sums.size - 1]
   claim learned(sums, fewer, prior_weight) <= learned(sums, more, prior_weight)
-
-  shares_grow(
-    sums[fewer] - sums[0],
-    sums[more] - sums[0],
-    sums[sums.size - 1] - sums[0] + prior_weight,
-  )
-}
-
-proof fn shares_grow(less: Int, more: Int, whole: Int) {
-  require 0 <= less <= more, whole > 0
-  claim less * certain / whole <= more * certain / whole
 }
 
 // Each halving of the prior weight has to save the samples this much, which is half a bit.

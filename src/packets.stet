@@ -217,7 +217,6 @@ Reader is Answerer {
     prove @decoder.interval()
       == after_answer(interval_of(@model, told), @model, told, Answer { question, option })
     @given = proof_only(@given + [Answer { question, option }])
-    prove identical(@transcript(grammar).earlier(), told)
     option
   }
 

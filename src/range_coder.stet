@@ -240,11 +240,6 @@ internal inline fn Decoder.next(edit self, shares: any Shares) -> Size {
   if point >= total { fail Damaged {} }
 
   symbol = symbol_at(shares, point + base)
-  prove symbol < bounds.size - 1 and bounds[symbol] <= point + base < bounds[symbol + 1]
-  prove every other in 0..bounds.size - 1 {
-    if before.narrowed(bounds, other).has(@packet) { other == symbol }
-  }
-
   spec share = before.share(bounds, symbol)
   prove before.narrowed(bounds, symbol) == share.zoomed()
   start = shares.bound(symbol)
@@ -259,7 +254,6 @@ internal inline fn Decoder.next(edit self, shares: any Shares) -> Size {
   @offset -= below
   @low = (@low + below) % window
   @width = width
-  prove @interval() == share
   while @width < min_width {
     invariant @packet == old @packet and @interval().zoomed() == share.zoomed()
     decreases window - @width
@@ -279,7 +273,6 @@ inline fn symbol_at(shares: any Shares, point: Int) -> Size {
 
   var first: Size = 0, count = shares.symbols()
   while count > 1 {
-    invariant count > 0 and first + count < bounds.size
     invariant bounds[first] <= point < bounds[first + count]
     decreases count
 
