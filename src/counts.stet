@@ -199,7 +199,7 @@ fn Seen.end_sample(edit self) {
 }
 
 // The values are numbered again, so that the order of the samples makes no difference.
-fn Seen.sorted(self, grammar: Grammar) -> Census {
+fn Seen.sorted(take self, grammar: Grammar) -> Census {
   proved require @fits(grammar)
 
   by_site = @by_site.map(seen => sorted_tallies(seen))
@@ -207,9 +207,12 @@ fn Seen.sorted(self, grammar: Grammar) -> Census {
 
   values = @ids.keys().sorted()
   positions: List<Size> = @ids.map((value, _) => values.partition_point(other => other < value))
-  votes = List.filled_by(grammar.sites.size, site => {
-    sorted_votes(@by_value[site], positions, grammar.sites[site])
-  })
+
+  // Each site's ballots are freed once they're sorted, since they can take most of the memory.
+  var votes = List<List<Vote>>()
+  for site, ballots in take @by_value {
+    votes.push(sorted_votes(ballots, positions, grammar.sites[site]))
+  }
 
   by_value = votes.map(cast => tallies_of(cast))
   Census { counts: Counts { by_site, values, by_value }, votes }
