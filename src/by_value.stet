@@ -94,7 +94,13 @@ pub type Blend {
   claim can_be_searched(@row, @sums) and every tally in @row { tally.context == @row[0].context }
   claim rises(@usual) and Options.of(@usual.size - 1) is not none
   claim @first <= @last < @usual.size - 1
-  claim 0 <= @scale and @usual[@usual.size - 1] * @scale <= left_by(@sums, @prior_weight) << 32
+  claim 0 <= @scale and leaves_room(@sums, @prior_weight, @usual[@usual.size - 1] * @scale)
+
+// This calls nothing with a `proved require`, which a program that never codes couldn't prove.
+spec fn leaves_room(sums: [Size], prior_weight: Weight, scaled: Int) -> Bool {
+  total = (sums.last() else 0) - (sums.first() else 0)
+  total >= 0 and scaled <= (certain - total * certain / (total + prior_weight)) * (1 << 32)
+}
 
 fn ValueCounts.blend(self, context: i128, usual: [u32], question: Question) -> Blend? {
   proved require rises(usual), Options.of(usual.size - 1) is not none
@@ -113,12 +119,13 @@ fn ValueCounts.blend(self, context: i128, usual: [u32], question: Question) -> B
   if size == 0 { return none }
 
   sums = @sums[start..start + size + 1]
+  left = certain - learned(sums, size, @prior_weight)
   Blend {
     row: @tallies[start..start + size],
     sums,
     prior_weight: @prior_weight,
     usual,
-    scale: (left_by(sums, @prior_weight) << 32) / usual[options],
+    scale: (left << 32) / usual[options],
     first: question.first,
     last: question.last,
   }
@@ -141,7 +148,7 @@ fn Blend.bound_of(self, option: Int) -> u32 {
   earlier = @row.partition_point(tally => tally.option < option)
   options = @usual.size - 1
   floor = reserve / options + 1
-  proof learning_grows(@sums, earlier, @row.size, @prior_weight)
+  proof @learning_grows(earlier, @row.size)
   u32(((@usual[option] * @scale) >> 32) + learned(@sums, earlier, @prior_weight) + option * floor)
 }
 
@@ -152,12 +159,6 @@ fn learned(sums: [Size], tallies: Size, prior_weight: Weight) -> Int {
   claim never panics
 
   estimate(sums[tallies] - sums[0], sums[sums.size - 1] - sums[0], 0, prior_weight)
-}
-
-fn left_by(sums: [Size], prior_weight: Weight) -> Int {
-  proved require sums.size > 0 and sums[0] <= sums[sums.size - 1]
-
-  certain - learned(sums, sums.size - 1, prior_weight)
 }
 
 proof fn Blend.rises_throughout(self) {
@@ -176,12 +177,12 @@ proof fn Blend.rises_between(self, lower: Int, higher: Int) {
 
   spec fewer = @row.partition_point(tally => tally.option < lower)
   spec more = @row.partition_point(tally => tally.option < higher)
-  learning_grows(@sums, fewer, more, @prior_weight)
+  @learning_grows(fewer, more)
 }
 
-proof fn learning_grows(sums: [Size], fewer: Size, more: Size, prior_weight: Weight) {
-  require fewer <= more < sums.size and sums[0] <= sums[fewer] <= sums[more] <= sums[sums.size - 1]
-  claim learned(sums, fewer, prior_weight) <= learned(sums, more, prior_weight)
+proof fn Blend.learning_grows(self, fewer: Size, more: Size) {
+  require fewer <= more <= @row.size
+  claim learned(@sums, fewer, @prior_weight) <= learned(@sums, more, @prior_weight)
 }
 
 // Each halving of the prior weight has to save the samples this much, which is half a bit.
