@@ -1,4 +1,6 @@
 # Reviews
+Each is of the commit that it names. The four bugs below have since been mended, in the code or in
+README.md.
 
 ## 2027-01-08, of 9e8c212
 One bug, in which a refusal gives the wrong reason. No message that arrived whole was lost or
