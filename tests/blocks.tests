@@ -1,34 +1,16 @@
 // Links that carry only whole blocks.
 
-import codec { from_hex, hex }
-import opsgram { Block, Codec, Grammar }
-import opsgram/pattern { digits, names, number, sequence, text }
-
-// The first example in README.md.
-fn example_codec() -> Codec {
-  time = sequence([digits(2, 0, 23), digits(2, 0, 59)])
-  grammar = Grammar.new([
-    sequence([text("DEPARTED "), names(["LHR", "JFK", "SIN"]), text(" AT "), time]),
-    sequence([text("FUEL "), number(0, 99_999), text(" KG")]),
-  ])
-
-  Codec.train(grammar, [
-    "DEPARTED LHR AT 0915\nFUEL 06400 KG",
-    "DEPARTED JFK AT 1840\nFUEL 07100 KG",
-  ])
-}
-
-const departure = "DEPARTED LHR AT 0705\nFUEL 05200 KG"
+import codec { hex }
+import opsgram { Block }
+import ./helpers { Link, bytes_of, departure, example_codec, example_grammar, example_samples }
 
 // The message's packet in hex, which has to come back.
 fn sent(message: Str, block: Block) -> Text {
-  packet = hex(example_codec().encode(message, block))
-  expect received(packet, block) == message
-  packet
+  hex(Link.new(example_grammar(), example_samples).send(message, block))
 }
 
 fn received(packet: Str, block: Block) -> Text {
-  example_codec().decode(from_hex(packet) else panic("it's all hex"), block: block)
+  example_codec().decode(bytes_of(packet), block: block)
 }
 
 test "zeros fill out a packet's last block" {

@@ -1,11 +1,12 @@
 // The two ends of a link may run different builds. The first build that had their patterns wrote
 // these bytes, so don't regenerate them. If they have to change, so must a saved model's version.
 
-import codec { from_hex, hex }
+import codec { hex }
 import opsgram { Codec, Grammar }
 import opsgram/pattern {
   digits, field, given, names, number, one_of, optional, repeat, sequence, text,
 }
+import ./helpers { bytes_of, expect_packets }
 
 // This has every kind of pattern but `field` and `given`.
 fn grammar() -> Grammar {
@@ -27,9 +28,7 @@ const saved_model: Text = "4f504731637f1c1b0600020302030102040203010104000104010
   + "a601200202000001000102020000020001010208010109030102000801000901000201000102010100000000000002"
   + "400001410001020604010605010100060201000002010003020100000228b804cc"
 
-fn loaded() -> Codec {
-  Codec.load(grammar(), from_hex(saved_model) else panic("it's all hex"))
-}
+fn loaded() -> Codec { Codec.load(grammar(), bytes_of(saved_model)) }
 
 test "an earlier build's model loads, and is what this build would save" {
   expect loaded().fingerprint() == 3_422_861_352
@@ -58,12 +57,8 @@ test "an earlier build's packets are read, and are what this build would send" {
     ("DEP LHR\r\r\n", "26a92c620031616ec471a8"),
   ]
 
-  for current in [loaded(), Codec.train(grammar(), samples)] {
-    for (message, packet) in packets {
-      expect hex(current.encode(message)) == packet
-      expect current.decode(from_hex(packet) else panic("it's all hex")) == message
-    }
-  }
+  expect_packets(loaded(), packets)
+  expect_packets(Codec.train(grammar(), samples), packets)
 }
 
 const marked_model: Text = "4f50473115676dd902000228020328020601280a002800000001000714010007140100"
@@ -79,21 +74,16 @@ test "a model and packets with fields and givens don't change either" {
   flights: List<Text> = ["BA7\nLHR15", "BA07\nJFK4LHR16"]
   expect hex(Codec.train(marked, flights.repeat(20)).save()) == marked_model
 
-  current = Codec.load(marked, from_hex(marked_model) else panic("it's all hex"))
+  current = Codec.load(marked, bytes_of(marked_model))
   expect current.fingerprint() == 2_016_829_223
-  packets = [
+  expect_packets(current, [
     ("BA7\nLHR15", "0c"),
     ("BA07\nJFK4LHR16", "c8"),
     // Choices that are new for the value, a new value, and no value.
     ("BA7\nJFK4LHR16", "7a2376"),
     ("BA8\nLHR15", "7e79"),
     ("LHR15", "fdc9"),
-  ]
-
-  for (message, packet) in packets {
-    expect hex(current.encode(message)) == packet
-    expect current.decode(from_hex(packet) else panic("it's all hex")) == message
-  }
+  ])
 }
 
 // Each value had only one sample, so training wouldn't trust them today.
@@ -105,16 +95,14 @@ test "a model that trusts the repeats within a sample still loads, with the same
 
   saved = "4f50473110a55ec10300020202030203030e030601020a00020a010e00000002000001000101020000080001"
     + "0802013101320000000000000200000801010825c1ae54"
-  current = Codec.load(marked, from_hex(saved) else panic("it's all hex"))
+  current = Codec.load(marked, bytes_of(saved))
   expect current.fingerprint() == 1_420_738_853
   expect hex(current.save()) == saved
-
-  packets = [("BA1", "\nLHR", "37"), ("BA2", "\nJFK", "a2"), ("BA1", "\nJFK", "5b1e4eb415")]
-  for (first, line, packet) in packets {
-    message = first + line.repeat(8)
-    expect hex(current.encode(message)) == packet
-    expect current.decode(from_hex(packet) else panic("it's all hex")) == message
-  }
+  expect_packets(current, [
+    ("BA1" + "\nLHR".repeat(8), "37"),
+    ("BA2" + "\nJFK".repeat(8), "a2"),
+    ("BA1" + "\nJFK".repeat(8), "5b1e4eb415"),
+  ])
 }
 
 // README.md warns that such a remark can be read back from these bytes.

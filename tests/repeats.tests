@@ -5,22 +5,15 @@ import random { Rng }
 import opsgram/pattern {
   Pattern, digits, field, given, names, number, one_of, repeat, sequence, text,
 }
-
-fn mean_size(forms: [Pattern], samples: [Text], messages: [Text]) -> F64 {
-  sender = Codec.train(Grammar.new(forms), samples)
-  receiver = Codec.load(Grammar.new(forms), sender.save())
-  packets = messages.map(sent => sender.encode(sent))
-  expect packets.map(packet => receiver.decode(packet)) == messages
-  F64(packets.sum(packet => packet.size)) / F64(packets.size)
-}
+import ./helpers { mean_size }
 
 fn airport(number: Int) -> Text { "A{(number % 100).zero_pad(2)}" }
 
-fn load_forms(is_marked: Bool) -> List<Pattern> {
+fn load_grammar(is_marked: Bool) -> Grammar {
   flight = number(1, 9999)
   load = sequence([names(List.filled_by(100, i => airport(i))), text(" "), digits(3, 0, 999)])
-  if not is_marked { return [sequence([text("BA"), flight]), load] }
-  [sequence([text("BA"), field("flight", flight)]), given("flight", load)]
+  if not is_marked { return Grammar.new([sequence([text("BA"), flight]), load]) }
+  Grammar.new([sequence([text("BA"), field("flight", flight)]), given("flight", load)])
 }
 
 // Flights 1 to 200 take turns. Each of a message's `airports` has a line, with a random weight.
@@ -41,7 +34,7 @@ fn loads(seed: Int, count: Size, airports: fn(edit Rng, Int) -> List<Int>) -> Li
 
 // The mean size of 1,000 fresh load messages, with so many samples of each flight.
 fn load_size(is_marked: Bool, samples: Size, airports: fn(edit Rng, Int) -> List<Int>) -> F64 {
-  mean_size(load_forms(is_marked), loads(1, 200 * samples, airports), loads(2, 1000, airports))
+  mean_size(load_grammar(is_marked), loads(1, 200 * samples, airports), loads(2, 1000, airports))
 }
 
 test "an airport that its flight doesn't predict does next to no harm on any number of lines" {
@@ -79,13 +72,13 @@ fn Traffic.random(edit rng: Rng) -> Traffic {
 
 fn word(number: Int) -> Text { number.zero_pad(3) }
 
-fn Traffic.forms(self, is_marked: Bool) -> List<Pattern> {
+fn Traffic.grammar(self, is_marked: Bool) -> Grammar {
   key = sequence([text("K"), field("key", digits(3, 0, 999))])
   part = if is_marked { given("key", @part) } else { @part }
   match @layout {
-    :line_each => [key, part]
-    :rounds => [sequence([key, repeat(part)])]
-    :key_on_each_line => [sequence([key, part])]
+    :line_each => Grammar.new([key, part])
+    :rounds => Grammar.new([sequence([key, repeat(part)])])
+    :key_on_each_line => Grammar.new([sequence([key, part])])
   }
 }
 
@@ -112,8 +105,8 @@ test "a key that predicts nothing does next to no harm, whatever is repeated" {
   count = traffic.keys * [1, 1, 2, 5, 20][rng.below(5)] + rng.below(4)
   samples = traffic.messages(edit rng, count, steady: 0)
   messages = traffic.messages(edit rng, 200, steady: 0)
-  expect mean_size(traffic.forms(true), samples, messages)
-    <= mean_size(traffic.forms(false), samples, messages) + 0.25
+  expect mean_size(traffic.grammar(true), samples, messages)
+    <= mean_size(traffic.grammar(false), samples, messages) + 0.25
 }
 
 test "keys whose samples agree keep their saving, however few of the others' do" {
@@ -126,8 +119,8 @@ test "keys whose samples agree keep their saving, however few of the others' do"
   // The words cost next to nothing, just as if every key kept to its own.
   ideal = traffic.messages(edit rng, 20 * traffic.keys, steady: traffic.keys)
   messages = Traffic { ..traffic, keys: steady }.messages(edit rng, 200, steady)
-  forms = traffic.forms(true)
-  expect mean_size(forms, samples, messages) <= mean_size(forms, ideal, messages) + 0.25
+  grammar = traffic.grammar(true)
+  expect mean_size(grammar, samples, messages) <= mean_size(grammar, ideal, messages) + 0.25
 }
 
 test "what's trusted doesn't depend on the samples' order" (seed: Int) {
@@ -135,7 +128,7 @@ test "what's trusted doesn't depend on the samples' order" (seed: Int) {
   traffic = Traffic.random(edit rng)
   steady = rng.below(traffic.keys)
   var samples = traffic.messages(edit rng, 3 * traffic.keys, steady)
-  grammar = Grammar.new(traffic.forms(true))
+  grammar = traffic.grammar(true)
   saved = Codec.train(grammar, samples).save()
   rng.shuffle(edit samples)
   expect Codec.train(grammar, samples).save() == saved

@@ -3,6 +3,7 @@
 import opsgram { Codec, Field, Grammar }
 import random { Rng }
 import opsgram/pattern { Pattern, digits, field, given, names, number, sequence, text }
+import ./helpers { mean_size }
 
 type Marks = unmarked | field_only | both
 
@@ -50,23 +51,15 @@ fn on_random_routes(seed: Int, count: Size, first_flight: Int) -> List<Text> {
 
 fn scheduled_codec(marks: Marks) -> Codec { Codec.train(grammar(marks), on_schedule(1, 10_000)) }
 
-fn mean_size(marks: Marks, samples: [Text], messages: [Text]) -> F64 {
-  sender = Codec.train(grammar(marks), samples)
-  receiver = Codec.load(grammar(marks), sender.save())
-  packets = messages.map(sent => sender.encode(sent))
-  expect packets.map(packet => receiver.decode(packet)) == messages
-  F64(packets.sum(packet => packet.size)) / F64(packets.size)
-}
-
 test "a flight that's on schedule costs little more than its number" {
   samples = on_schedule(1, 10_000)
-  expect mean_size(:both, samples, on_schedule(2, 1000)) <= 2.5
-  expect mean_size(:unmarked, samples, on_schedule(2, 1000)).round() == 6.0
+  expect mean_size(grammar(:both), samples, on_schedule(2, 1000)) <= 2.5
+  expect mean_size(grammar(:unmarked), samples, on_schedule(2, 1000)).round() == 6.0
 }
 
 test "a diversion still parses, and only costs more" {
   diverted = on_schedule(2, 1000).map(sent => sent[..sent.size - 3] + "A00")
-  expect mean_size(:both, on_schedule(1, 10_000), diverted) <= 5.0
+  expect mean_size(grammar(:both), on_schedule(1, 10_000), diverted) <= 5.0
 
   codec = scheduled_codec(:both)
   for sent in diverted { expect codec.classify(sent).map(line => line.form) == [0, 1] }
@@ -75,13 +68,15 @@ test "a diversion still parses, and only costs more" {
 test "a new flight costs what it would unmarked" {
   samples = on_schedule(1, 10_000)
   messages = on_random_routes(2, 1000, first_flight: 201)
-  expect mean_size(:both, samples, messages) == mean_size(:unmarked, samples, messages)
+  expect mean_size(grammar(:both), samples, messages)
+    == mean_size(grammar(:unmarked), samples, messages)
 }
 
 test "a flight that predicts nothing does next to no harm, however few its samples" {
   samples = on_random_routes(1, each(100, 200, 203, 400, 1000, 10_000), first_flight: 1)
   messages = on_random_routes(2, 1000, first_flight: 1)
-  expect mean_size(:both, samples, messages) <= mean_size(:unmarked, samples, messages) + 0.25
+  expect mean_size(grammar(:both), samples, messages)
+    <= mean_size(grammar(:unmarked), samples, messages) + 0.25
 }
 
 test "the field alone changes no packet" {
