@@ -8,7 +8,7 @@ const limits = tasks.Limits { cpu: :total(10s), memory: 256 << 20 }
 
 fn measure(title: Str, irregular: F64) {
   large = Schedule { flights: 3000, airports: 1000 }
-  grammar = large.grammar(is_marked: true)
+  grammar = large.grammar(:both)
   samples = large.messages(1, 150_000, irregular)
   messages = large.messages(2, 30_000, irregular)
 

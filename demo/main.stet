@@ -3,7 +3,7 @@
 import codec
 import opsgram { Codec }
 import ./airline
-import ./schedule { Schedule }
+import ./schedule { Marks, Schedule }
 import ./traffic
 
 const examples: List<Text> = [
@@ -33,8 +33,8 @@ fn main() {
 
 const timetable = Schedule { flights: 300, airports: 100 }
 
-fn scheduled_codec(is_marked: Bool) -> Codec {
-  Codec.train(timetable.grammar(is_marked), timetable.messages(1, 50 * timetable.flights))
+fn scheduled_codec(marks: Marks) -> Codec {
+  Codec.train(timetable.grammar(marks), timetable.messages(1, 50 * timetable.flights))
 }
 
 fn mean_size(sender: Codec) -> F64 {
@@ -44,8 +44,8 @@ fn mean_size(sender: Codec) -> F64 {
 
 // With `field` and `given`, a flight's usual airports and times cost next to nothing.
 fn show_schedule() {
-  marked = scheduled_codec(is_marked: true)
-  before = mean_size(scheduled_codec(is_marked: false))
+  marked = scheduled_codec(:both)
+  before = mean_size(scheduled_codec(:unmarked))
   after = mean_size(marked)
   saving = 100.0 * (1.0 - after / before)
   Console.print("\nWith {timetable.flights} flights, a message takes {before.to_fixed(2)} bytes.")

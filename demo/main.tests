@@ -21,8 +21,8 @@ test "the wire format doesn't change" {
 }
 
 test "one codec serves links with different blocks, and wastes none" {
-  sender = scheduled_codec(is_marked: true)
-  receiver = Codec.load(timetable.grammar(is_marked: true), sender.save())
+  sender = scheduled_codec(:both)
+  receiver = Codec.load(timetable.grammar(:both), sender.save())
   for message in timetable.messages(2, 2000) {
     usual = sender.encode(message)
     for block in [2, 4, 5, 8] {
@@ -34,6 +34,6 @@ test "one codec serves links with different blocks, and wastes none" {
 }
 
 test "on a schedule, a flight's number saves about two thirds of its message" {
-  expect mean_size(scheduled_codec(is_marked: false)) >= 5.95
-  expect mean_size(scheduled_codec(is_marked: true)) < 2.05
+  expect mean_size(scheduled_codec(:unmarked)) >= 5.95
+  expect mean_size(scheduled_codec(:both)) < 2.05
 }

@@ -3,6 +3,9 @@
 import codec { from_hex, hex }
 import opsgram { Block, Codec, Grammar }
 import opsgram/pattern { digits, names, number, sequence, text }
+import ../demo/schedule { Schedule }
+
+pub const timetable = Schedule { flights: 200, airports: 100 }
 
 // The two ends of a link. One was trained, and the other loaded what it saved.
 pub data Link { sender: Codec, receiver: Codec }

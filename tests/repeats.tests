@@ -2,28 +2,26 @@
 
 import opsgram { Codec, Grammar }
 import random { Rng }
-import opsgram/pattern {
-  Pattern, digits, field, given, names, number, one_of, repeat, sequence, text,
-}
-import ./helpers { mean_size }
+import opsgram/pattern { Pattern, digits, names, number, one_of, repeat, sequence, text }
+import ../demo/schedule { Marks }
+import ./helpers { mean_size, timetable }
 
-fn airport(number: Int) -> Text { "A{(number % 100).zero_pad(2)}" }
-
-fn load_grammar(is_marked: Bool) -> Grammar {
-  flight = number(1, 9999)
-  load = sequence([names(List.filled_by(100, i => airport(i))), text(" "), digits(3, 0, 999)])
-  if not is_marked { return Grammar.new([sequence([text("BA"), flight]), load]) }
-  Grammar.new([sequence([text("BA"), field("flight", flight)]), given("flight", load)])
+// A line with the flight, and then lines that are given it.
+fn flight_then(line: Pattern, marks: Marks) -> Grammar {
+  Grammar.new([
+    sequence([text("BA"), marks.as_field("flight", number(1, 9999))]),
+    marks.as_given("flight", line),
+  ])
 }
 
-// Flights 1 to 200 take turns. Each of a message's `airports` has a line, with a random weight.
+// The flights take turns. Each of a message's `airports` has a line, with a random weight.
 fn loads(seed: Int, count: Size, airports: fn(edit Rng, Int) -> List<Int>) -> List<Text> {
   var rng = random.new(seed), messages = List<Text>()
   for i in 0..count {
-    flight = 1 + i % 200
+    flight = 1 + i % timetable.flights
     var message = "BA{flight}"
     for one in airports(edit rng, flight) {
-      message.add("\n{airport(one)} {rng.below(1000).zero_pad(3)}")
+      message.add("\n{timetable.airport(one)} {rng.below(1000).zero_pad(3)}")
     }
 
     messages.push(message)
@@ -33,22 +31,24 @@ fn loads(seed: Int, count: Size, airports: fn(edit Rng, Int) -> List<Int>) -> Li
 }
 
 // The mean size of 1,000 fresh load messages, with so many samples of each flight.
-fn load_size(is_marked: Bool, samples: Size, airports: fn(edit Rng, Int) -> List<Int>) -> F64 {
-  mean_size(load_grammar(is_marked), loads(1, 200 * samples, airports), loads(2, 1000, airports))
+fn load_size(marks: Marks, samples: Size, airports: fn(edit Rng, Int) -> List<Int>) -> F64 {
+  load = sequence([timetable.any_airport(), text(" "), digits(3, 0, 999)])
+  count = timetable.flights * samples
+  mean_size(flight_then(load, marks), loads(1, count, airports), loads(2, 1000, airports))
 }
 
 test "an airport that its flight doesn't predict does next to no harm on any number of lines" {
   samples = each(5, 50)
   lines = each(2, 4, 8)
-  marked = load_size(true, samples, (edit rng, _) => List.filled(lines, rng.below(100)))
-  unmarked = load_size(false, samples, (edit rng, _) => List.filled(lines, rng.below(100)))
+  marked = load_size(:both, samples, (edit rng, _) => List.filled(lines, rng.below(100)))
+  unmarked = load_size(:unmarked, samples, (edit rng, _) => List.filled(lines, rng.below(100)))
   expect marked <= unmarked + 0.25
 }
 
 test "airports that a flight keeps to cost next to nothing, even in unequal shares" {
   samples = each(5, 50)
-  expect load_size(true, samples, (edit _, n) => List.filled(4, 7 * n)) <= 7.25
-  expect load_size(true, samples, (edit _, n) => List.filled(7, 7 * n) + [13 * n + 1]) <= 13.25
+  expect load_size(:both, samples, (edit _, n) => List.filled(4, 7 * n)) <= 7.25
+  expect load_size(:both, samples, (edit _, n) => List.filled(7, 7 * n) + [13 * n + 1]) <= 13.25
 }
 
 // Some ways for a message to make the choices of `part` again and again, given its key.
@@ -72,9 +72,9 @@ fn Traffic.random(edit rng: Rng) -> Traffic {
 
 fn word(number: Int) -> Text { number.zero_pad(3) }
 
-fn Traffic.grammar(self, is_marked: Bool) -> Grammar {
-  key = sequence([text("K"), field("key", digits(3, 0, 999))])
-  part = if is_marked { given("key", @part) } else { @part }
+fn Traffic.grammar(self, marks: Marks) -> Grammar {
+  key = sequence([text("K"), marks.as_field("key", digits(3, 0, 999))])
+  part = marks.as_given("key", @part)
   match @layout {
     :line_each => Grammar.new([key, part])
     :rounds => Grammar.new([sequence([key, repeat(part)])])
@@ -105,8 +105,8 @@ test "a key that predicts nothing does next to no harm, whatever is repeated" {
   count = traffic.keys * [1, 1, 2, 5, 20][rng.below(5)] + rng.below(4)
   samples = traffic.messages(edit rng, count, steady: 0)
   messages = traffic.messages(edit rng, 200, steady: 0)
-  expect mean_size(traffic.grammar(true), samples, messages)
-    <= mean_size(traffic.grammar(false), samples, messages) + 0.25
+  expect mean_size(traffic.grammar(:both), samples, messages)
+    <= mean_size(traffic.grammar(:field_only), samples, messages) + 0.25
 }
 
 test "keys whose samples agree keep their saving, however few of the others' do" {
@@ -119,7 +119,7 @@ test "keys whose samples agree keep their saving, however few of the others' do"
   // The words cost next to nothing, just as if every key kept to its own.
   ideal = traffic.messages(edit rng, 20 * traffic.keys, steady: traffic.keys)
   messages = Traffic { ..traffic, keys: steady }.messages(edit rng, 200, steady)
-  grammar = traffic.grammar(true)
+  grammar = traffic.grammar(:both)
   expect mean_size(grammar, samples, messages) <= mean_size(grammar, ideal, messages) + 0.25
 }
 
@@ -128,7 +128,7 @@ test "what's trusted doesn't depend on the samples' order" (seed: Int) {
   traffic = Traffic.random(edit rng)
   steady = rng.below(traffic.keys)
   var samples = traffic.messages(edit rng, 3 * traffic.keys, steady)
-  grammar = traffic.grammar(true)
+  grammar = traffic.grammar(:both)
   saved = Codec.train(grammar, samples).save()
   rng.shuffle(edit samples)
   expect Codec.train(grammar, samples).save() == saved
