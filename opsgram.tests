@@ -2,7 +2,7 @@ import random { Rng }
 import tasks
 import ./pattern { Pattern, digits, names, number, one_of, optional, repeat, sequence, text }
 import ./src/marks { unmarked, with_fields }
-import ./src/plain_parser { random_forms, random_message }
+import ./src/random_grammars { random_forms, random_message }
 
 fn fuel_codec() -> Codec {
   grammar = Grammar.new([

@@ -1,8 +1,7 @@
 import random
 import ../pattern { digits, names, number, repeat, sequence, text }
-import ./plain_parser { random_forms, random_line, random_message }
+import ./random_grammars { near_match, nested_repeats, random_forms, random_line, random_message }
 import ./recorder { real_choices }
-import ./table_parser { near_match, nested_repeats }
 
 fn delay_grammar() -> Grammar {
   Grammar.new([text("MVT"), sequence([text("DL "), names(["WX", "ATC"]), number(0, 999)])])

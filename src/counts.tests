@@ -3,7 +3,7 @@ import ../pattern { names }
 import ./grammar { plain_byte_site }
 import ./marks { unmarked, with_marks }
 import ./plain_fields { findings_in }
-import ./plain_parser { random_forms, random_message }
+import ./random_grammars { random_forms, random_message }
 import ./recorder { all_choices, real_choices }
 
 test "the counts are of every choice in the samples, and of nothing else" (seed: Int) {

@@ -1,7 +1,7 @@
 import random
 import ../pattern { digits, field, one_of, repeat, sequence, text }
 import ./plain_fields { findings_in }
-import ./plain_parser { random_forms, random_message }
+import ./random_grammars { random_forms, random_message }
 
 test "fields are listed as they end, and only for the reading that's chosen" {
   form = sequence([

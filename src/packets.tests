@@ -1,7 +1,7 @@
 import random { Rng }
 import ./counts { Census, Tally, max_total }
 import ./grammar { Site }
-import ./plain_parser { random_forms, random_message }
+import ./random_grammars { random_forms, random_message }
 import ./saved
 
 // Counts that no real samples would give, from tiny ones up to the largest that can be loaded.

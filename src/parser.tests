@@ -2,8 +2,9 @@ import random
 import tasks
 import ../pattern { Pattern, digits, names, number, one_of, optional, repeat, sequence, text }
 import ./marks { with_marks }
-import ./plain_parser { plain_parse, random_forms, random_line }
-import ./table_parser { near_match, nested_repeats, table_parse }
+import ./plain_parser { plain_parse }
+import ./random_grammars { near_match, nested_repeats, random_forms, random_line }
+import ./table_parser { table_parse }
 
 fn Parser.form_and_choices(edit self, grammar: Grammar, line: Str) -> (Size, List<Size>)? {
   var choices = List<Size>()

@@ -2,11 +2,7 @@
 // search. It works from a form's last part back to its first, and keeps a table of the best way to
 // finish the line from each position.
 
-import random { Rng }
-import ../pattern {
-  NumberRange, Pattern, Times, names, number, one_of, optional, repeat, sequence, text,
-}
-import ./plain_parser { random_match }
+import ../pattern { NumberRange, Pattern, Times }
 
 // For each position in a line, the preferred choices that lead from there to its end, if any do.
 type Finishes = List<List<Size>?>
@@ -93,44 +89,4 @@ fn offer_numbers(edit best: Finishes, line: [u8], range: NumberRange, after: Fin
       offer(edit best[at], [Size(width - narrowest)] + spelled, after[at + width])
     }
   }
-}
-
-// Repeats inside repeats, of parts that overlap. A line then has many readings, which reach the
-// same place with different numbers of rounds left.
-pub fn nested_repeats(edit rng: Rng, depth: Int) -> Pattern {
-  if depth == 0 {
-    return match rng.below(5) {
-      0 => text("1")
-      1 => names(["1", "11", "2"])
-      2 => names(["111", "12", "1", "21"])
-      3 => one_of([text("11"), text("2"), text("1")])
-      else => number(1, 21)
-    }
-  }
-
-  inner = nested_repeats(edit rng, depth - 1)
-  part = match rng.below(5) {
-    0 => sequence([inner, optional(text("2"))])
-    1 => sequence([inner, nested_repeats(edit rng, 0)])
-    2 => one_of([nested_repeats(edit rng, depth - 1), inner])
-    else => inner
-  }
-
-  fewest = rng.between(1, 3)
-  repeat(part, fewest, if rng.chance(0.2) { none } else { fewest + rng.below(1 + 12 / depth) })
-}
-
-// A match of the pattern, except that a repeat sometimes has a round too few or a few too many.
-pub fn near_match(edit rng: Rng, pattern: Pattern) -> Text {
-  :repeat(part, times) = pattern else return random_match(edit rng, pattern)
-  most = times.max else (times.min + 4)
-  rounds = match rng.below(8) {
-    0 => times.min - 1
-    1 | 2 => times.min
-    3 | 4 => most
-    5 => most + rng.between(1, 3)
-    else => rng.between(times.min, most)
-  }
-
-  List.filled_by(rounds, _ => near_match(edit rng, part)).join("")
 }

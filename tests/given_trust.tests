@@ -1,4 +1,5 @@
-// Messages that make one choice several times, as a load message names its airport on each line.
+// How far training trusts a `given` when messages make one choice several times, as a load message
+// names its airport on each line.
 
 import opsgram { Codec, Grammar }
 import random { Rng }
