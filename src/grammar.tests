@@ -42,6 +42,18 @@ test "a mistake is reported with its form, however deep it is" {
   expect "{error}" == "in form 1 of the grammar, a number's range is empty or goes below zero"
 }
 
+test "of two forms that are wrong, the earlier is reported" {
+  expect Grammar.new([text("MVT"), number(5, 4), names([])]) fails GrammarError {
+    form: 1,
+    mistake: :bad_range,
+  }
+
+  expect Grammar.new([text("MVT"), names([]), number(5, 4)]) fails GrammarError {
+    form: 1,
+    mistake: :nothing_to_choose,
+  }
+}
+
 test "fixed wording has no choices" {
   fixed = Grammar.new([sequence([text("REQUEST "), text("FUEL FIGURES")])])
   expect fixed.sites == Grammar.new([text("")]).sites

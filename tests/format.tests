@@ -6,7 +6,11 @@ import opsgram { Codec, Grammar }
 import opsgram/pattern {
   digits, field, given, names, number, one_of, optional, repeat, sequence, text,
 }
-import ./helpers { bytes_of, expect_packets }
+import ../demo/schedule { Marks }
+import ./helpers {
+  Link, bytes_of, departure, example_codec, example_grammar, example_samples, expect_packets,
+  flight_then, timetable,
+}
 
 // This has every kind of pattern but `field` and `given`.
 fn grammar() -> Grammar {
@@ -103,6 +107,80 @@ test "a model that trusts the repeats within a sample still loads, with the same
     ("BA2" + "\nJFK".repeat(8), "a2"),
     ("BA1" + "\nJFK".repeat(8), "5b1e4eb415"),
   ])
+}
+
+fn four_lines(flight: Int, airport: Int) -> Text {
+  "BA{flight}" + "\n{timetable.airport(airport)}".repeat(4)
+}
+
+// Each of 40 flights has five samples, and only the first `steady` flights keep to one airport.
+fn five_samples_each(steady: Size) -> List<Text> {
+  List.filled_by(5 * 40, i => {
+    (flight, day) = (1 + i / 5, i % 5)
+    four_lines(flight, 7 * flight + if flight <= steady { 0 } else { 13 * day })
+  })
+}
+
+// Each of 40 flights has one sample, and the first `copied` flights have a second that's the same.
+fn one_sample_each(copied: Size) -> List<Text> {
+  List.filled_by(40 + copied, i => four_lines(1 + i % 40, 7 * (1 + i % 40)))
+}
+
+// The saved model's size and fingerprint, and the packets of the first flight and the last.
+fn what_training_trusts(marks: Marks, flights: [Text]) -> (Size, u32, Text, Text) {
+  link = Link.new(flight_then(timetable.any_airport(), marks), flights)
+  first = link.send("BA1\nA07\nA07\nA07\nA07")
+  last = link.send("BA40\nA80\nA80\nA80\nA80")
+  (link.sender.save().size, link.sender.fingerprint(), hex(first), hex(last))
+}
+
+test what_training_trusts {
+  :both, five_samples_each(steady: 40) => (561, 819_261_442, "03ef", "f692")
+  :both, five_samples_each(steady: 3)  => (630, 3_894_831_031, "03f2", "f6ad05c1bc")
+  :both, five_samples_each(steady: 0)  => (621, 3_343_572_348, "00ffc4356c", "f6ad08189a")
+  :both, one_sample_each(copied: 1)    => (434, 1_529_590_537, "0107f8f1", "eb4301ddf3")
+  :both, one_sample_each(copied: 20)   => (556, 1_893_728_759, "04a0", "f12a")
+}
+
+test "where no flight keeps to its airport, the packets are those of an unmarked grammar" {
+  (_, _, first, last) = what_training_trusts(:unmarked, five_samples_each(steady: 0))
+  expect first == "00ffc4356c" and last == "f6ad08189a"
+}
+
+fn with_cr_lf(message: Str) -> Text { message.replace("\n", "\r\n") + "\r\n" }
+
+test "line endings cost more if the samples didn't have them" {
+  expect_packets(example_codec(), [
+    (departure, "1970cf"),
+    ("{departure}\n", "1970d34a"),
+    (with_cr_lf(departure), "19738b9a2c"),
+  ])
+
+  retrained = Codec.train(example_grammar(), example_samples.map(sample => with_cr_lf(sample)))
+  expect_packets(retrained, [(with_cr_lf(departure), "3a173e")])
+}
+
+test "a CR alone doesn't end a line" {
+  link = Link.new(example_grammar(), example_samples)
+  message = departure.replace("\n", "\r")
+  expect link.sender.classify(message).map(line => line.form) == [none]
+  expect link.send(message).size == 37
+}
+
+// README.md warns of this.
+test "a packet has no checksum, so a changed one can be another message" {
+  codec = example_codec()
+  expect codec.decode(bytes_of("1971cf")) == "DEPARTED LHR AT 0705\nFUEL 07500 KG"
+  expect codec.decode(bytes_of("09129633"), block: 4) == "DEPARTED LHR AT 0001\nFUEL 11500 KG"
+  expect codec.decode(bytes_of("09000000"), block: 4) == "DEPARTED LHR AT 0000"
+  expect codec.decode(bytes_of("09")) fails :damaged
+}
+
+test "a saved model is refused with anything after it, or with another version" {
+  saved = example_codec().save()
+  expect Codec.load(example_grammar(), saved + [0]) fails :damaged
+  expect Codec.load(example_grammar(), saved + saved) fails :damaged
+  expect Codec.load(example_grammar(), concat(["OPG2", saved[4..]])) fails :not_a_model
 }
 
 // README.md warns that such a remark can be read back from these bytes.

@@ -3,17 +3,9 @@
 
 import opsgram { Codec, Grammar }
 import random { Rng }
-import opsgram/pattern { Pattern, digits, names, number, one_of, repeat, sequence, text }
+import opsgram/pattern { Pattern, digits, names, one_of, repeat, sequence, text }
 import ../demo/schedule { Marks }
-import ./helpers { mean_size, timetable }
-
-// A line with the flight, and then lines that are given it.
-fn flight_then(line: Pattern, marks: Marks) -> Grammar {
-  Grammar.new([
-    sequence([text("BA"), marks.as_field("flight", number(1, 9999))]),
-    marks.as_given("flight", line),
-  ])
-}
+import ./helpers { flight_then, mean_size, timetable }
 
 // The flights take turns. Each of a message's `airports` has a line, with a random weight.
 fn loads(seed: Int, count: Size, airports: fn(edit Rng, Int) -> List<Int>) -> List<Text> {

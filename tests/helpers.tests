@@ -2,10 +2,18 @@
 
 import codec { from_hex, hex }
 import opsgram { Block, Codec, Grammar }
-import opsgram/pattern { digits, names, number, sequence, text }
-import ../demo/schedule { Schedule }
+import opsgram/pattern { Pattern, digits, names, number, sequence, text }
+import ../demo/schedule { Marks, Schedule }
 
 pub const timetable = Schedule { flights: 200, airports: 100 }
+
+// A line with the flight, and then lines that are given it.
+pub fn flight_then(line: Pattern, marks: Marks) -> Grammar {
+  Grammar.new([
+    sequence([text("BA"), marks.as_field("flight", number(1, 9999))]),
+    marks.as_given("flight", line),
+  ])
+}
 
 // The two ends of a link. One was trained, and the other loaded what it saved.
 pub data Link { sender: Codec, receiver: Codec }

@@ -31,3 +31,15 @@ test "only a whole packet whose message is over max_size has to be too long" {
   expect codec.decode([0x19, 0x6a], max_size: 20, block: 4) fails :damaged
   expect codec.decode([0x19, 0x6a, 0], max_size: 20, block: 4) fails :damaged
 }
+
+test "max_size counts bytes, and not characters" {
+  codec = example_codec()
+  packet = codec.encode("SI Zürich ✈")
+  expect codec.decode(packet, max_size: 14) == "SI Zürich ✈"
+  expect codec.decode(packet, max_size: 13) fails :longer_than(13)
+}
+
+test "a max_size of 0 allows the empty message, whose packet isn't empty" {
+  expect example_codec().decode([0], max_size: 0) == ""
+  expect example_codec().decode([], max_size: 0) fails :damaged
+}
