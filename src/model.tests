@@ -1,7 +1,7 @@
 import random
+import ../opsgram { Codec }
 import ../pattern { Pattern, digits, field, given, names, number, one_of, repeat, sequence, text }
 import ./grammar { Grammar, kind_site, plain_byte_site }
-import ./packets
 import ./recorder { real_choices }
 
 // The mean bits that the lines' own choices cost, after learning from the samples.
@@ -93,12 +93,20 @@ test "the largest counts that can be loaded leave every option a share" {
   expect every i in 0..4 { bounds[i] < bounds[i + 1] }
 }
 
-// As `mean_bits`, but measured on one long packet, so that its choices are given their values.
-fn sent_bits(pattern: Pattern, samples: [Text], lines: [Text]) -> F64 {
-  grammar = Grammar.new([pattern])
-  model = Model.new(grammar, Census.of(grammar, [samples.join("\n")]).counts)
+// As `mean_bits`, but measured on one long packet of a trained codec, so that its choices are given
+// their values.
+fn sent_bits(pattern: Pattern, sample_lines: [Text], lines: [Text]) -> F64 {
+  codec = Codec.train(Grammar.new([pattern]), dealt_into_samples(sample_lines))
   sent = lines.repeat(1000 / lines.size)
-  F64(8 * packets.write(grammar, model, sent.join("\n")).size) / F64(sent.size)
+  F64(8 * codec.encode(sent.join("\n")).size) / F64(sent.size)
+}
+
+// Trust comes from different samples that agree, so there have to be several. But the more often
+// the samples end, the more each line of the long packet pays for saying that another follows.
+fn dealt_into_samples(lines: [Text]) -> List<Text> {
+  var samples: List<Text> = List.filled(3, "")
+  for i, line in lines { samples[i % samples.size].add("{line}\n") }
+  samples
 }
 
 fn keyed(part: Pattern) -> Pattern { sequence([field("key", digits(3, 0, 999)), text(" "), part]) }
