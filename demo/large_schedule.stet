@@ -2,9 +2,10 @@
 
 import opsgram { Codec }
 import tasks
+import ./effort
 import ./schedule { Schedule }
 
-const limits = tasks.Limits { cpu: :total(10s), memory: 256 << 20 }
+const limits = effort.limits(cpu: 10s)
 
 fn measure(title: Str, irregular: F64) {
   large = Schedule { flights: 3000, airports: 1000 }

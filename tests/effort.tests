@@ -3,26 +3,33 @@
 import bitset { BitSet }
 import opsgram { Codec, Grammar }
 import random { Rng }
-import tasks
 import opsgram/pattern {
   Pattern, digits, field, given, names, number, one_of, optional, repeat, sequence, text,
 }
+import ../demo/effort {
+  Runner, long_lists_given, names_of_every_length, nest_of_as, promised_time, round_of, run_of_as,
+  then_one_or_two_bs,
+}
 
-// Each line here needs less than a tenth of these.
-const limits = tasks.Limits { cpu: :total(5s), memory: 256 << 20 }
-
-fn form_within_limits(form: Pattern, line: Str) -> Size? {
-  codec = Codec.train(Grammar.new([form]), [])
-  tasks.isolated(limits: limits, () => codec.classify(line)[0].form)
+// Holds every call to the limits, with no samples and with the message as the only one.
+fn expect_forms(forms: [Pattern], message: Str, expected: [Size?], cpu: Duration = promised_time) {
+  var runner = Runner { cpu }
+  untrained = runner.train(forms, [])
+  trained = runner.train(forms, [message])
+  for codec in [untrained, trained] {
+    outcome = runner.send(codec, message)
+    expect outcome.forms == expected
+    expect outcome.fields.all(found => expected[found.line] is not none)
+  }
 }
 
 test "a short line with a stray byte doesn't use up the memory" {
-  expect form_within_limits(six_deep(), "A".repeat(60) + "!") is none
+  expect_forms([nest_of_as(6)], run_of_as(60) + "!", [none])
 }
 
 test "a long line with a stray byte doesn't take quadratic time" {
   words = repeat(names(["A", "AA"]), 0, 25_000)
-  expect form_within_limits(words, "A".repeat(50_000) + "!") is none
+  expect_forms([words], run_of_as(50_000) + "!", [none], cpu: 5s)
 }
 
 // Repeats inside repeats, with any limits, which can share out a run of ones in very many ways.
@@ -48,43 +55,17 @@ test "a stray byte rules out a pattern quickly, whatever its limits" (seed: Int)
   depth = rng.between(1, 8)
   nest = ambiguous_nest(edit rng, depth)
   line = "1".repeat(rng.below(200)) + "!" + "1".repeat(rng.below(5))
-  expect form_within_limits(nest, line) is none
-  expect form_within_limits(one_of([nest, repeat(names(["1", "!"]), 1, 300)]), line) == 0
+  expect_forms([nest], line, [none])
+  expect_forms([one_of([nest, repeat(names(["1", "!"]), 1, 300)])], line, [0])
 }
-
-// Trains, classifies, lists fields, encodes and decodes within the limits, with no samples and with
-// the message as the only one.
-fn expect_forms(forms: [Pattern], message: Str, expected: [Size?], cpu: Duration = 1s) {
-  grammar = Grammar.new(forms)
-  promised = tasks.Limits { cpu: :total(cpu), memory: 256 << 20 }
-  trained = tasks.isolated(limits: promised, () => Codec.train(grammar, [message]))
-  for codec in [Codec.train(grammar, []), trained] {
-    taken = tasks.isolated(limits: promised, () => codec.classify(message).map(line => line.form))
-    expect taken == expected
-    found = tasks.isolated(limits: promised, () => codec.fields(message))
-    expect found.all(one => expected[one.line] is not none)
-    packet = tasks.isolated(limits: promised, () => codec.encode(message))
-    expect codec.decode(packet) == message
-  }
-}
-
-fn six_deep() -> Pattern {
-  var nest = text("A")
-  for _ in 0..6 { nest = repeat(one_of([text("A"), nest]), 1, 30) }
-  nest
-}
-
-fn then_one_or_two_bs(first: Pattern) -> Pattern { sequence([first, repeat(text("B"), 1, 2)]) }
-
-fn run_of_as(count: Size) -> Text { "A".repeat(count) }
 
 test "a line with one round too many is plain text" {
-  expect_forms([then_one_or_two_bs(six_deep())], run_of_as(60) + "BBB", [none])
+  expect_forms([then_one_or_two_bs(nest_of_as(6))], run_of_as(60) + "BBB", [none])
 }
 
 test "a line that breaks one form's limit takes the next form that fits" {
   forms = [
-    then_one_or_two_bs(six_deep()),
+    then_one_or_two_bs(nest_of_as(6)),
     sequence([repeat(text("A"), 1), text("BBB")]),
     sequence([repeat(text("A"), 1), repeat(text("B"), 1)]),
   ]
@@ -94,12 +75,12 @@ test "a line that breaks one form's limit takes the next form that fits" {
 }
 
 test "a line that breaks a limit doesn't hold up the lines around it" {
-  forms = [then_one_or_two_bs(six_deep()), text("MVT")]
+  forms = [then_one_or_two_bs(nest_of_as(6)), text("MVT")]
   expect_forms(forms, "MVT\n{run_of_as(247)}BBB\nMVT", [1, none, 1])
 }
 
 test "a hard form is found after an empty one" {
-  hard = sequence([six_deep(), repeat(text("A"), 50, 60)])
+  hard = sequence([nest_of_as(6), repeat(text("A"), 50, 60)])
   expect_forms([text("MVT"), text(""), hard], "\n" + run_of_as(51), [1, 2])
 }
 
@@ -111,7 +92,7 @@ test "twenty levels of small limits don't multiply the work" {
 }
 
 test "a reading that's hard to find is still found" {
-  forms = [sequence([six_deep(), repeat(text("A"), 50, 60)]), repeat(text("A"), 1)]
+  forms = [sequence([nest_of_as(6), repeat(text("A"), 50, 60)]), repeat(text("A"), 1)]
   expect_forms(forms, run_of_as(50), [1])
   expect_forms(forms, run_of_as(110), [0])
 }
@@ -139,8 +120,7 @@ test "hard lines stay within the limits with a field and a given at each level" 
 }
 
 test "names that start with each other don't stall a short line" {
-  runs = names(List.filled_by(250, i => run_of_as(249 - i)))
-  round = sequence(List.filled(96, runs) + [text("A")])
+  round = round_of(96, names_of_every_length())
 
   // A test counts steps, which overstate this work's time. test/hard_lines.sh holds it to a second.
   expect_forms([repeat(round, 250, 250)], run_of_as(250), [0], cpu: 3s)
@@ -248,21 +228,13 @@ test "with any 100 patterns, a line of 250 bytes takes its earliest form within 
   expect taken.size == 3
 }
 
-// Each sample counts twice, so that its values can be trusted. Each end has the limits to itself.
-fn expect_quick_packet(forms: [Pattern], samples: [Text], message: Str) {
-  codec = Codec.train(Grammar.new(forms), samples.repeat(2))
-  promised = tasks.Limits { cpu: :total(1s), memory: 256 << 20 }
-  packet = tasks.isolated(limits: promised, () => codec.encode(message))
-  expect tasks.isolated(limits: promised, () => codec.decode(packet)) == message
-}
-
-// test/hard_lines.sh has this with lists of 100,000.
+// Making the tables for long lists is outside the limits. Each sample counts twice, so that its
+// value can be trusted. test/hard_lines.sh has this with lists of 100,000.
 test "long lists inside a given don't stall a short line" {
-  big = names(List.filled_by(10_000, i => if i == 0 { "" } else { "N{i}" }))
-  round = sequence(List.filled(90, big) + [text("A")])
-  form = sequence([field("k", names(["K", "J"])), given("k", repeat(round, 1))])
-  line = "K" + run_of_as(249)
-  expect_quick_packet([form], [line, "J{"N1".repeat(90)}A"], line)
+  samples: List<Text> = ["K{run_of_as(249)}", "J{"N1".repeat(90)}A"]
+  codec = Codec.train(long_lists_given(names(["K", "J"]), 10_000), samples.repeat(2))
+  var runner = Runner {}
+  expect runner.send(codec, samples[0]).forms == [0]
 }
 
 // A line of 250 bytes on 100 patterns has up to 25,000 choices, so that many get a second here.
@@ -275,8 +247,9 @@ test "a choice by value is quick, however long its list and however much the val
   // Each key has had one word of its own, or half of them all.
   had = each(1, size / 2)
   samples: List<Text> = ["K\n{words[..had].join("")}", "J\n{words[size - had..].join("")}"]
+  codec = Codec.train(Grammar.new(forms), samples.repeat(2))
 
-  var rng = random.new(1)
+  var rng = random.new(1), runner = Runner {}
   rounds = List.filled_by(25_000 / choices_per_round, _ => words[rng.below(size)])
-  expect_quick_packet(forms, samples, "K\n{rounds.join("")}")
+  expect runner.send(codec, "K\n{rounds.join("")}").forms == [0, 1]
 }
