@@ -9,7 +9,7 @@ part of model
 
 // A site's `tallies` are as in `Counts.by_value`, and `sums` has the total of those before each
 // one, and then of them all. Its usual odds count for `prior_weight` samples.
-type ValueCounts { contexts: Size, tallies: List<Tally>, sums: List<Size>, prior_weight: Weight }
+type ValueCounts { site: Site, tallies: List<Tally>, sums: List<Size>, prior_weight: Weight }
   claim can_be_searched(@tallies, @sums)
 
 spec fn can_be_searched(tallies: [Tally], sums: [Size]) -> Bool {
@@ -24,14 +24,14 @@ spec fn can_be_searched(tallies: [Tally], sums: [Size]) -> Bool {
 
 // The values that a message has given its fields so far, as the model numbers them. One that the
 // samples never had is as good as none.
-pub type Values { ids: Map<FieldId, Size?> = Map() }
+pub type Values { ids: Map<FieldId, ValueId?> = Map() }
 
 pub spec fn Values.follow(self, model: Model, settings: [Setting]) -> Bool {
   every field: FieldId { @of(field) == model.value_of(field, settings) }
 }
 
 // A field's value is from the one of that name that ended last.
-pub spec fn Model.value_of(self, field: FieldId, settings: [Setting]) -> Size? {
+pub spec fn Model.value_of(self, field: FieldId, settings: [Setting]) -> ValueId? {
   decreases settings.size
 
   last = try settings.last()
@@ -45,7 +45,7 @@ pub fn Values.set(edit self, model: Model, field: FieldId, text: [u8]) {
   @ids[field] = model.value_ids.get(text)
 }
 
-fn Values.of(self, field: FieldId) -> Size? { try @ids.get(field) }
+fn Values.of(self, field: FieldId) -> ValueId? { try @ids.get(field) }
 
 // The shares for the value that a question is given, or none if the model's usual ones apply.
 pub inline fn Values.blend(self, model: Model, grammar: Grammar, question: Question) -> Blend? {
@@ -59,7 +59,7 @@ pub inline fn Values.blend(self, model: Model, grammar: Grammar, question: Quest
 }
 
 // A question's shares for a value, or none if the samples never had the value at this question.
-pub fn Model.blend_given(self, question: Question, value: Size) -> Blend? {
+pub fn Model.blend_given(self, question: Question, value: ValueId) -> Blend? {
   proved require @has_options_for(question)
   claim if result is some(blend) {
     rises(blend.bounds()) and blend.bounds().size == question.last - question.first + 2
@@ -70,7 +70,7 @@ pub fn Model.blend_given(self, question: Question, value: Size) -> Blend? {
 
   counts = @by_value[question.site]
   usual = @sites[question.site].table(question.context)
-  blend = try counts.blend(i128(value) * counts.contexts + question.context, usual, question)
+  blend = try counts.blend(try row_of(counts.site, value, question.context), usual, question)
   proof blend.rises_throughout()
   blend
 }
@@ -80,7 +80,7 @@ pub spec fn Model.has_options_for(self, question: Question) -> Bool {
 }
 
 // The shares of the options from `first` to `last`, as `blend` and then `SiteTables.add` would make
-// them. `row` and `sums` are one context's part of a `ValueCounts`. The `usual` bounds share what
+// them. `row` and `sums` are one row's part of a `ValueCounts`. The `usual` bounds share what
 // the row leaves, and `scale` takes them there. It has 32 bits after the point.
 pub type Blend {
   row: [Tally],
@@ -91,7 +91,7 @@ pub type Blend {
   first: Size,
   last: Size,
 }
-  claim can_be_searched(@row, @sums) and every tally in @row { tally.context == @row[0].context }
+  claim can_be_searched(@row, @sums) and every tally in @row { tally.row_id == @row[0].row_id }
   claim rises(@usual) and Options.of(@usual.size - 1) is not none
   claim @first <= @last < @usual.size - 1
   claim 0 <= @scale and leaves_room(@sums, @prior_weight, @usual[@usual.size - 1] * @scale)
@@ -102,7 +102,7 @@ spec fn leaves_room(sums: [Size], prior_weight: Weight, scaled: Int) -> Bool {
   total >= 0 and scaled <= (certain - total * certain / (total + prior_weight)) * (1 << 32)
 }
 
-fn ValueCounts.blend(self, context: i128, usual: [u32], question: Question) -> Blend? {
+fn ValueCounts.blend(self, row_id: RowId, usual: [u32], question: Question) -> Blend? {
   proved require rises(usual), Options.of(usual.size - 1) is not none
   proved require question.first <= question.last < usual.size - 1
   claim if result is some(blend) {
@@ -111,11 +111,11 @@ fn ValueCounts.blend(self, context: i128, usual: [u32], question: Question) -> B
 
   claim never panics
 
-  start = @tallies.partition_point(tally => tally.context < context)
+  start = @tallies.partition_point(tally => tally.row_id < row_id)
 
   // A row has at most one tally for each option.
   options = usual.size - 1
-  size = @tallies[start..].first_items(options).partition_point(tally => tally.context <= context)
+  size = @tallies[start..].first_items(options).partition_point(tally => tally.row_id <= row_id)
   if size == 0 { return none }
 
   sums = @sums[start..start + size + 1]
@@ -146,8 +146,7 @@ fn Blend.bound_of(self, option: Int) -> u32 {
   claim terminates
 
   earlier = @row.partition_point(tally => tally.option < option)
-  options = @usual.size - 1
-  floor = reserve / options + 1
+  floor = floor_among(@usual.size - 1)
   proof @learning_grows(earlier, @row.size)
   u32(((@usual[option] * @scale) >> 32) + learned(@sums, earlier, @prior_weight) + option * floor)
 }
@@ -191,11 +190,11 @@ const price_of_trust = 1 << (log_fraction_bits - 1)
 
 fn ValueCounts.new(site: Site, usual: SiteTables, tallies: [Tally]) -> ValueCounts {
   proved require usual.cover(site.options), can_be_blended(tallies, site.options)
-  proved require tallies.is_empty() or site.contexts > 0, are_in_order(tallies)
+  proved require are_in_order(tallies)
   claim result.tallies == tallies
   claim never panics
 
-  priors = tallies.map(tally => usual.chance(tally.context % site.contexts, tally.option))
+  priors = tallies.map(tally => usual.chance(context_in(site, tally.row_id), tally.option))
   prior_weight = best_prior_weight(tallies, priors, price_of_trust)
   var sums: List<Size> = [0]
   for done, tally in tallies {
@@ -204,7 +203,7 @@ fn ValueCounts.new(site: Site, usual: SiteTables, tallies: [Tally]) -> ValueCoun
     sums.push(sums[done] + tally.count)
   }
 
-  ValueCounts { contexts: site.contexts, tallies, sums, prior_weight }
+  ValueCounts { site, tallies, sums, prior_weight }
 }
 
 fn SiteTables.chance(self, context: Size, option: Size) -> Int {

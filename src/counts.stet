@@ -3,19 +3,35 @@
 import ./choices { Answer, Answerer, Question, Script, Setting, Transcript }
 import ./grammar { FieldId, Grammar, Site }
 
-// How many times an option was chosen in a context.
-pub data Tally { context: Size, option: Size, count: Int } where count > 0
+// A row is the counts of one context at a site, or of one value in one context.
+pub type RowId = Size
 
-// Each site's tallies are in order of context, and then of option. `by_site` has every choice.
+// The position of a field's text in `Counts.values`.
+pub type ValueId = Size
+
+// How many times an option was chosen in a row.
+pub data Tally { row_id: RowId, option: Size, count: Int } where count > 0
+
+// Each site's tallies are in order of row, and then of option. `by_site` has every choice, and
+// there a row's id is just its context.
 //
 // The rest is empty unless some site is given a field. `values` has the texts that such fields had,
-// in order. `by_value` has each site's choices again, where its field had a value. There each value
-// has contexts of its own, which start at the value's position times the site's `contexts`.
+// in order. `by_value` has each site's choices again, where its field had a value, in the rows that
+// `row_of` gives them.
 pub data Counts {
   by_site: List<List<Tally>>,
   values: List<List<u8>> = [],
   by_value: List<List<Tally>> = [],
 }
+
+// Each value has a row for each of the site's contexts. This is none if no tally could be in it.
+pub fn row_of(site: Site, value: ValueId, context: Size) -> RowId? {
+  Size.of(i128(value) * site.contexts + context)
+}
+
+pub fn value_in(site: Site, row_id: RowId) -> ValueId { row_id / site.contexts }
+
+pub fn context_in(site: Site, row_id: RowId) -> Size { row_id % site.contexts }
 
 // Real samples couldn't hold more choices than this at one site, and the model adds the counts up.
 pub const max_total = 1 << 56
@@ -62,10 +78,10 @@ fn Counts.values_at(self, site: Site) -> Size {
   if site.given is none { 0 } else { @values.size }
 }
 
-// The tallies may use `copies` sets of the site's contexts.
+// The tallies may have `copies` rows for each of the site's contexts.
 pub spec fn fit_site(tallies: [Tally], site: Site, copies: Size) -> Bool {
   (every tally in tallies {
-    tally.context < copies * site.contexts and tally.option < site.options
+    tally.row_id < copies * site.contexts and tally.option < site.options
   })
     and are_in_order(tallies)
     and tallies.sum(tally => tally.count) <= max_total
@@ -76,19 +92,19 @@ pub spec fn are_in_order(tallies: [Tally]) -> Bool {
 }
 
 pub fn Tally.is_before(self, other: Tally) -> Bool {
-  (@context, @option) < (other.context, other.option)
+  (@row_id, @option) < (other.row_id, other.option)
 }
 
-// Leaves a site only its counts by value in these contexts.
-pub fn Counts.keep_only(edit self, grammar: Grammar, site: Size, contexts: Set<Size>) {
+// Leaves a site only its counts by value in these rows.
+pub fn Counts.keep_only(edit self, grammar: Grammar, site: Size, row_ids: Set<RowId>) {
   proved require @fit(grammar), site < @by_value.size
   claim @fit(grammar) and @by_value.size == old @by_value.size
 
   @by_value[site] =
-    in_contexts(@by_value[site], contexts, grammar.sites[site], @values_at(grammar.sites[site]))
+    in_rows(@by_value[site], row_ids, grammar.sites[site], @values_at(grammar.sites[site]))
 }
 
-fn in_contexts(tallies: [Tally], contexts: Set<Size>, site: Site, copies: Size) -> List<Tally> {
+fn in_rows(tallies: [Tally], row_ids: Set<RowId>, site: Site, copies: Size) -> List<Tally> {
   proved require fit_site(tallies, site, copies)
   claim fit_site(result, site, copies)
 
@@ -100,7 +116,7 @@ fn in_contexts(tallies: [Tally], contexts: Set<Size>, site: Site, copies: Size) 
       kept[kept.size - 1].is_before(tallies[done])
     }
 
-    if contexts.has(tally.context) { kept.push(tally) }
+    if row_ids.has(tally.row_id) { kept.push(tally) }
   }
 
   kept
@@ -110,10 +126,10 @@ fn are_possible_at(tallies: [Tally], site: Site, copies: Size) -> Bool {
   claim result == fit_site(tallies, site, copies)
   claim never panics
 
-  contexts = i128(copies) * site.contexts
+  rows = i128(copies) * site.contexts
   var total = 0
   for i, tally in tallies {
-    if tally.context >= contexts or tally.option >= site.options { return false }
+    if tally.row_id >= rows or tally.option >= site.options { return false }
     if i > 0 and not tallies[i - 1].is_before(tally) { return false }
     if tally.count > max_total - total { return false }
     total += tally.count
@@ -122,13 +138,13 @@ fn are_possible_at(tallies: [Tally], site: Site, copies: Size) -> Bool {
   true
 }
 
-// Each of so many `samples` made `out_of` choices in a context of `Counts.by_value`, and `times` of
+// Each of so many `samples` made `out_of` choices in a row of `Counts.by_value`, and `times` of
 // those were of this option.
-pub data Vote { context: Size, option: Size, times: Size, out_of: Size, samples: Size }
+pub data Vote { row_id: RowId, option: Size, times: Size, out_of: Size, samples: Size }
   where 0 < times <= out_of
 
 // All that the samples chose. `votes` splits each site's counts by value among the samples that
-// they came from, in order of context and then of option.
+// they came from, in order of row and then of option.
 pub data Census { counts: Counts, votes: List<List<Vote>> = [] }
 
 pub spec fn Census.fits(self, grammar: Grammar) -> Bool {
@@ -253,16 +269,16 @@ Counter is Answerer {
 
 fn sorted_tallies(seen: Map<(Size, Size), Int>) -> List<Tally> {
   var tallies = seen.map(((context, option), count) => Tally.of_seen(context, option, count))
-  tallies.sort_by(tally => (tally.context, tally.option))
+  tallies.sort_by(tally => (tally.row_id, tally.option))
   tallies
 }
 
 fn sorted_votes(ballots: Map<Ballot, Int>, positions: [Size], site: Site) -> List<Vote> {
   var votes = ballots.map((ballot, samples) => {
     position = positions.get(ballot.id) else panic("every id is that of a value")
-    context = Size.of(i128(position) * site.contexts + ballot.context)
     Vote {
-      context: context else panic("memory couldn't hold so many values"),
+      row_id: row_of(site, position, ballot.context)
+        else panic("memory couldn't hold so many values"),
       option: ballot.option,
       times: ballot.times,
       out_of: ballot.out_of,
@@ -270,19 +286,19 @@ fn sorted_votes(ballots: Map<Ballot, Int>, positions: [Size], site: Site) -> Lis
     }
   })
 
-  votes.sort_by(vote => (vote.context, vote.option))
+  votes.sort_by(vote => (vote.row_id, vote.option))
   votes
 }
 
 fn tallies_of(votes: [Vote]) -> List<Tally> {
   votes
-    .chunks_by(vote => (vote.context, vote.option))
-    .map(same => Tally.of_seen(same[0].context, same[0].option, choices_in(same)))
+    .chunks_by(vote => (vote.row_id, vote.option))
+    .map(same => Tally.of_seen(same[0].row_id, same[0].option, choices_in(same)))
 }
 
-fn Tally.of_seen(context: Size, option: Size, count: Int) -> Tally {
+fn Tally.of_seen(row_id: RowId, option: Size, count: Int) -> Tally {
   if count <= 0 { panic("a choice is only listed once it's been seen") }
-  Tally { context, option, count }
+  Tally { row_id, option, count }
 }
 
 fn choices_in(votes: [Vote]) -> Size {

@@ -18,7 +18,7 @@ test "the counts are of every choice in the samples, and of nothing else" (seed:
   }
 
   for site, tallies in Census.of(grammar, samples).counts.by_site {
-    for tally in tallies { counted[(site, tally.context, tally.option)] = tally.count }
+    for tally in tallies { counted[(site, tally.row_id, tally.option)] = tally.count }
   }
 
   expect counted == made
@@ -29,8 +29,8 @@ test "many samples, and long ones, are counted in full" {
   samples.push("JFK\n".repeat(70_000))
   counts = Census.of(Grammar.new([names(["LHR", "JFK"])]), samples).counts
   expect counts.by_site[counts.by_site.size - 1] == [
-    Tally { context: 0, option: 0, count: 70_000 },
-    Tally { context: 0, option: 1, count: 70_000 },
+    Tally { row_id: 0, option: 0, count: 70_000 },
+    Tally { row_id: 0, option: 1, count: 70_000 },
   ]
 }
 
@@ -56,8 +56,8 @@ test "each choice is counted with the value that a plain search gives it" (seed:
   counts = Census.of(grammar, samples).counts
   for site, tallies in counts.by_value {
     contexts = grammar.sites[site].contexts
-    for Tally { context, option, count } in tallies {
-      counted[(site, counts.values[context / contexts], context % contexts, option)] = count
+    for Tally { row_id, option, count } in tallies {
+      counted[(site, counts.values[row_id / contexts], row_id % contexts, option)] = count
     }
   }
 
@@ -78,10 +78,10 @@ test "each sample votes just as it's counted by itself" (seed: Int) {
     alone = Census.of(grammar, [sample]).counts
     for site, tallies in alone.by_value {
       contexts = grammar.sites[site].contexts
-      for Tally { context, option, count } in tallies {
-        out_of = tallies.filter(other => other.context == context).sum(other => other.count)
-        value = alone.values[context / contexts]
-        expected.increment((site, value, context % contexts, option, count, out_of))
+      for Tally { row_id, option, count } in tallies {
+        out_of = tallies.filter(other => other.row_id == row_id).sum(other => other.count)
+        value = alone.values[row_id / contexts]
+        expected.increment((site, value, row_id % contexts, option, count, out_of))
       }
     }
   }
@@ -90,8 +90,8 @@ test "each sample votes just as it's counted by itself" (seed: Int) {
   for site, votes in census.votes {
     contexts = grammar.sites[site].contexts
     for vote in votes {
-      value = census.counts.values[vote.context / contexts]
-      key = (site, value, vote.context % contexts, vote.option, Int(vote.times), Int(vote.out_of))
+      value = census.counts.values[vote.row_id / contexts]
+      key = (site, value, vote.row_id % contexts, vote.option, Int(vote.times), Int(vote.out_of))
       cast[key] = vote.samples
     }
   }

@@ -8,13 +8,16 @@ import ./digest
 // A site is a place where a choice is made, and has frequencies of its own. They depend on a
 // context, which is a number that stands for what came just before. If it's `given` a field, they
 // depend on that field's value too.
-pub data Site { options: Options, contexts: Size, given: FieldId? = none }
+pub data Site { options: Options, contexts: Contexts, given: FieldId? = none }
 
 // The position of a field's name in the grammar's `field_names`.
 pub type FieldId = Size
 
 // Each option needs a share of its own, and a site's shares have to add up to less than 2^32.
 pub type Options = Int where 1 <= it <= 3_000_000_000
+
+// A site whose odds don't depend on what came before has just one context.
+pub type Contexts = Size where it > 0
 
 // Every grammar starts with the sites that put lines together into a message.
 pub const kind_site = 0
@@ -357,7 +360,7 @@ fn Grammar.add_node(edit self, take node: Node, nesting: ProofOnly<Nesting>) -> 
   @nodes.size - 1
 }
 
-fn Grammar.add_site(edit self, options: Options, contexts: Size = 1) -> Size {
+fn Grammar.add_site(edit self, options: Options, contexts: Contexts = 1) -> Size {
   claim @extends(old self) and has_site(@sites, result, options, contexts)
 
   @sites.push(Site { options, contexts })

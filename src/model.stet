@@ -8,7 +8,9 @@
 part by_value, trust
 
 import ./choices { Question, RecentBytes, Setting }
-import ./counts { Census, Counts, Tally, Vote, are_in_order, max_total }
+import ./counts {
+  Census, Counts, RowId, Tally, ValueId, Vote, are_in_order, context_in, max_total, row_of,
+}
 import ./grammar { FieldId, Grammar, Options, Site, plain_byte_site }
 import ./range_coder { Shares, rises }
 
@@ -18,6 +20,9 @@ const certain = 1 << 30
 // This much more is spread evenly over a site's options. So however lopsided the samples were, no
 // choice costs much over a byte more than if all of its site's options were equally likely.
 const reserve = certain / 256
+
+// Each option's part of the reserve, which is never nothing.
+fn floor_among(options: Options) -> Int { reserve / options + 1 }
 
 // A site's tables lie end to end in `bounds`, and `table_at` has where each context's begins. The
 // one at 0 is for contexts that have none of their own. It's blended from even odds, which count
@@ -32,7 +37,7 @@ data SiteTables {
 
 pub type Model {
   sites: List<SiteTables>,
-  value_ids: Map<List<u8>, Size>,
+  value_ids: Map<List<u8>, ValueId>,
   by_value: List<ValueCounts>,
 }
   claim plain_byte_site < @sites.size and @sites[plain_byte_site].cover(256)
@@ -69,7 +74,7 @@ pub fn Model.new(grammar: Grammar, counts: Counts) -> Model {
     ValueCounts.new(grammar.sites[i], sites[i], counts.by_value.get(i) else [])
   })
 
-  var value_ids = Map<List<u8>, Size>()
+  var value_ids = Map<List<u8>, ValueId>()
   for id, value in counts.values { value_ids[value] = id }
   Model { sites, value_ids, by_value }
 }
@@ -134,7 +139,7 @@ fn SiteTables.new(site: Site, tallies: [Tally]) -> SiteTables {
   for row in rows(tallies) {
     // A context that was seen once says too little to be worth a table.
     if total_count(row) == 1 { continue }
-    tables.table_at.grow_to(row[0].context, 0)
+    tables.table_at.grow_to(row[0].row_id, 0)
     tables.table_at.push(tables.bounds.size)
     tables.add(blend(row, overall, prior_weight))
   }
@@ -159,7 +164,7 @@ fn SiteTables.add(edit self, odds: [Int]) {
   claim never panics
 
   spec start = @bounds.size
-  floor = reserve / odds.size + 1
+  floor = floor_among(odds.size)
   var bound = 0
   @bounds.push(0)
   for done, chance in odds {
@@ -188,13 +193,13 @@ fn without_contexts(tallies: [Tally], options: Options) -> List<Tally> {
   for option, count in counts {
     invariant total_of(totals) == counts[..option].sum()
 
-    if count > 0 { totals.push(Tally { context: 0, option, count }) }
+    if count > 0 { totals.push(Tally { row_id: 0, option, count }) }
   }
 
   totals
 }
 
-// The tallies of each context in turn.
+// The tallies of each row in turn.
 fn rows(tallies: [Tally]) -> List<[Tally]> {
   claim result.sum(row => row.size) == tallies.size
   claim every row in result {
@@ -203,7 +208,7 @@ fn rows(tallies: [Tally]) -> List<[Tally]> {
       and every tally in row { tallies.has(tally) }
   }
 
-  tallies.chunks_by(tally => tally.context)
+  tallies.chunks_by(tally => tally.row_id)
 }
 
 fn total_count(row: [Tally]) -> Int {

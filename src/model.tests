@@ -62,7 +62,7 @@ test "no choice costs much over a byte more than at even odds" (counts: [Size; 6
   var tallies = List<Tally>()
   for i, count in counts {
     if count > 0 {
-      tallies.push(Tally { context: i / 3 * 2, option: i % 3, count })
+      tallies.push(Tally { row_id: i / 3 * 2, option: i % 3, count })
     }
   }
 
@@ -85,7 +85,7 @@ test "the largest counts that can be loaded leave every option a share" {
   grammar = Grammar.new([text("A"), text("B")])
   heavy = each(0..4)
   tallies = List.filled_by(4, option => {
-    Tally { context: 0, option, count: if option == heavy { max_total - 3 } else { 1 } }
+    Tally { row_id: 0, option, count: if option == heavy { max_total - 3 } else { 1 } }
   })
 
   model = Model.new(grammar, Counts { by_site: [tallies, [], [], [], []] })
@@ -153,7 +153,7 @@ fn random_row(edit rng: random.Rng, options: Size) -> List<Tally> {
   largest = 1 << rng.below(50)
   for option in 0..options {
     if rng.chance(0.3) {
-      row.push(Tally { context: 0, option, count: 1 + rng.below(largest) })
+      row.push(Tally { row_id: 0, option, count: 1 + rng.below(largest) })
     }
   }
 
@@ -163,9 +163,9 @@ fn random_row(edit rng: random.Rng, options: Size) -> List<Tally> {
 // The row is put between two others, which mustn't affect it.
 fn blended_bounds(row: [Tally], usual: [u32], weight: Weight, question: Question) -> List<u32>? {
   site = Site { options: usual.size - 1, contexts: 3 }
-  tallies = [Tally { context: 0, option: 0, count: 5 }].list()
-    + row.map(tally => Tally { ..tally, context: 1 })
-    + [Tally { context: 2, option: 0, count: 7 }]
+  tallies = [Tally { row_id: 0, option: 0, count: 5 }].list()
+    + row.map(tally => Tally { ..tally, row_id: 1 })
+    + [Tally { row_id: 2, option: 0, count: 7 }]
   counts = ValueCounts {
     ..ValueCounts.new(site, SiteTables.new(site, []), tallies),
     prior_weight: weight,

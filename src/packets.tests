@@ -1,17 +1,16 @@
 import random { Rng }
 import ./counts { Census, Tally, max_total }
-import ./grammar { Site }
 import ./random_grammars { random_forms, random_message }
 import ./saved
 
 // Counts that no real samples would give, from tiny ones up to the largest that can be loaded.
-fn forged_tallies(edit rng: Rng, site: Site) -> List<Tally> {
+fn forged_tallies(edit rng: Rng, rows: Size, options: Size) -> List<Tally> {
   var tallies = List<Tally>(), left = max_total
-  for context in 0..min(site.contexts, 4) {
-    for option in 0..min(site.options, 12) {
+  for row_id in 0..min(rows, 4) {
+    for option in 0..min(options, 12) {
       count = min(left, 1 << rng.below(57))
       if count == 0 or rng.chance(0.6) { continue }
-      tallies.push(Tally { context, option, count })
+      tallies.push(Tally { row_id, option, count })
       left -= count
     }
   }
@@ -23,10 +22,10 @@ fn forged_tallies(edit rng: Rng, site: Site) -> List<Tally> {
 fn forged_model(edit rng: Rng, grammar: Grammar, message: Str) -> Model {
   var forged = Census.of(grammar, [message]).counts
   for i, site in grammar.sites {
-    forged.by_site[i] = forged_tallies(edit rng, site)
+    forged.by_site[i] = forged_tallies(edit rng, site.contexts, site.options)
     if site.given is none { continue }
-    contexts = site.contexts * forged.values.size
-    forged.by_value[i] = forged_tallies(edit rng, Site { ..site, contexts })
+    rows = site.contexts * forged.values.size
+    forged.by_value[i] = forged_tallies(edit rng, rows, site.options)
   }
 
   Model.new(grammar, saved.read(grammar, saved.write(grammar, forged)))

@@ -2,7 +2,7 @@
 //
 //   4 bytes   "OPG1". The 1 has to change if the same counts would ever give different packets
 //   4 bytes   the grammar's digest, lowest byte first
-//   then      for each site, how many tallies it has, and each one's context, option and count,
+//   then      for each site, how many tallies it has, and each one's row, option and count,
 //             all in LEB128
 //   then      only if some site is given a field: how many values there are, each one's size and
 //             bytes, and each site's tallies by value, written as above
@@ -55,7 +55,7 @@ spec fn site_bytes(tallies: List<Tally>) -> List<u8> {
 }
 
 spec fn tally_bytes(tally: Tally) -> List<u8> {
-  leb128.encoding(tally.context) + leb128.encoding(tally.option) + leb128.encoding(tally.count)
+  leb128.encoding(tally.row_id) + leb128.encoding(tally.option) + leb128.encoding(tally.count)
 }
 
 pub fn write(grammar: Grammar, counts: Counts) -> List<u8> {
@@ -97,7 +97,7 @@ fn put_tallies(edit out: List<u8>, tallies: [Tally]) {
   for i, tally in tallies {
     invariant out == old out + leb128.encoding(tallies.size) + tallies[..i].flat_map(tally_bytes)
 
-    leb128.put(edit out, u64(tally.context))
+    leb128.put(edit out, u64(tally.row_id))
     leb128.put(edit out, u64(tally.option))
     leb128.put(edit out, u64(tally.count))
   }
@@ -233,9 +233,9 @@ fn read_tally(edit input: Cursor) -> Tally {
     }
   }
 
-  context = input.varint_size()
+  row_id = input.varint_size()
   option = input.varint_size()
   count = input.varint_size()
   if count == 0 { fail LoadError.damaged }
-  Tally { context, option, count }
+  Tally { row_id, option, count }
 }

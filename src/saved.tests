@@ -96,7 +96,7 @@ fn grammars_of(words: [Text], depth: Int) -> List<Grammar> {
   [Grammar.new(texts)] + lists.map(list => Grammar.new([list]))
 }
 
-// A saved model with a good checksum, whose first site has these contexts, options and counts.
+// A saved model with a good checksum, whose first site has these rows, options and counts.
 fn forged(tallies: [[Int; 3]], extra: [u8] = []) -> List<u8> {
   grammar = airports()
   var out = concat([magic, grammar.digest.le_bytes()])
@@ -124,10 +124,10 @@ test "impossible counts are refused even with a good checksum" {
 }
 
 // A model of `routes` with a good checksum, which has one tally by value, at this site.
-fn forged_values(values: [Text], site: Size, context: Size, option: Size) -> List<u8> {
+fn forged_values(values: [Text], site: Size, row_id: Size, option: Size) -> List<u8> {
   var counts = Census.of(routes(), []).counts
   counts.values = values.map(value => copy value.bytes)
-  counts.by_value[site] = [Tally { context, option, count: 1 }]
+  counts.by_value[site] = [Tally { row_id, option, count: 1 }]
   write(routes(), counts)
 }
 

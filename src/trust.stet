@@ -3,7 +3,7 @@
 // A model trusts a site's values as far as each choice is predicted by all the others. A sample
 // that repeats a choice then vouches for itself, and the counts can't show that. So training tries
 // each whole sample against the other samples, and leaves out the rows that would mislead the
-// model. A row is the counts of one value, in one context.
+// model.
 
 part of model
 
@@ -23,19 +23,19 @@ pub fn trusted_counts(grammar: Grammar, take census: Census) -> Counts {
     if votes.all(vote => vote.times == 1) { continue }
 
     odds = SiteOdds.new(grammar.sites[i], counts.by_site[i], counts.by_value[i])
-    trials = votes.chunks_by(vote => vote.context).map(row => odds.trial_of(row))
-    counts.keep_only(grammar, i, trusted_contexts(trials))
+    trials = votes.chunks_by(vote => vote.row_id).map(row => odds.trial_of(row))
+    counts.keep_only(grammar, i, trusted_rows(trials))
   }
 
   counts
 }
 
 // What a row would have saved its samples, if each in turn had been left out of training.
-data Trial { context: Size, saving: Int, has_one_sample: Bool }
+data Trial { row_id: RowId, saving: Int, has_one_sample: Bool }
 
 // A site's rows are judged together, since each may have few samples. But a few values may predict
 // well among many that don't, so just those are picked if that saves more, allowing for chance.
-fn trusted_contexts(trials: [Trial]) -> Set<Size> {
+fn trusted_rows(trials: [Trial]) -> Set<RowId> {
   proved require trials.size > 0
 
   together = trials.sum(trial => i128(trial.saving))
@@ -46,7 +46,7 @@ fn trusted_contexts(trials: [Trial]) -> Set<Size> {
   doubt = i128(beyond_chance) * untested / trials.size
 
   trusted = trials.filter(trial => together > picked + doubt or trial.saving > beyond_chance)
-  Set.of(trusted.map(trial => trial.context))
+  Set.of(trusted.map(trial => trial.row_id))
 }
 
 // The counts that a model would blend at a site. Each layer's odds are the prior ones of the next.
@@ -54,7 +54,7 @@ type SiteOdds { site: Site, overall: Layer, by_context: Layer, by_value: Layer }
 
 fn SiteOdds.new(site: Site, by_site: [Tally], by_value: [Tally]) -> SiteOdds {
   proved require can_be_blended(by_site, site.options), can_be_blended(by_value, site.options)
-  proved require by_value.is_empty() or site.contexts > 0, are_in_order(by_value)
+  proved require are_in_order(by_value)
 
   usual = SiteTables.new(site, by_site)
   SiteOdds {
@@ -76,8 +76,8 @@ fn SiteOdds.trial_of(self, row: [Vote]) -> Trial {
       Int.of(saving + each_sample * vote.samples) else panic("memory couldn't hold so many samples")
   }
 
-  Vote { context, out_of, .. } = row[0]
-  Trial { context, saving, has_one_sample: @by_value.totals.get(context) == out_of }
+  Vote { row_id, out_of, .. } = row[0]
+  Trial { row_id, saving, has_one_sample: @by_value.totals.get(row_id) == out_of }
 }
 
 // What the value would save on one of a sample's choices, had that sample not been counted.
@@ -86,33 +86,33 @@ fn SiteOdds.saving_without(self, vote: Vote) -> Int {
 
   var usual = @overall.chance_without(vote, 0, certain / @site.options)
   if @site.contexts > 1 {
-    usual = @by_context.chance_without(vote, vote.context % @site.contexts, usual)
+    usual = @by_context.chance_without(vote, context_in(@site, vote.row_id), usual)
   }
 
-  given = @by_value.chance_without(vote, vote.context, usual)
-  floor = reserve / @site.options + 1
+  given = @by_value.chance_without(vote, vote.row_id, usual)
+  floor = floor_among(@site.options)
   scaled_log2(u32(given + floor)) - scaled_log2(u32(usual + floor))
 }
 
-// `counts` are by context and option, and `totals` by context.
+// `counts` are by row and option, and `totals` by row.
 type Layer { counts: Map<(Size, Size), Size>, totals: Map<Size, Size>, prior_weight: Weight }
 
 fn Layer.new(tallies: [Tally], prior_weight: Weight) -> Layer {
   proved require total_of(tallies) <= max_total
 
   Layer {
-    counts: Map.of(tallies, tally => ((tally.context, tally.option), Size(tally.count))),
-    totals: Map.of(rows(tallies), row => (row[0].context, Size(total_count(row)))),
+    counts: Map.of(tallies, tally => ((tally.row_id, tally.option), Size(tally.count))),
+    totals: Map.of(rows(tallies), row => (row[0].row_id, Size(total_count(row)))),
     prior_weight,
   }
 }
 
-fn Layer.chance_without(self, vote: Vote, context: Size, prior: Int) -> Int {
+fn Layer.chance_without(self, vote: Vote, row_id: RowId, prior: Int) -> Int {
   proved require 0 <= prior <= certain
   claim 0 <= result <= certain
 
-  count = (@counts.get((context, vote.option)) else 0) - vote.times
-  total = (@totals.get(context) else 0) - vote.out_of
+  count = (@counts.get((row_id, vote.option)) else 0) - vote.times
+  total = (@totals.get(row_id) else 0) - vote.out_of
   if not 0 <= count <= total { panic("every vote is among the counts") }
   estimate(count, total, prior, @prior_weight)
 }
