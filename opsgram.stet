@@ -9,8 +9,9 @@ must only panic explicitly
 must terminate
 
 import system
+import ./src/census { Census }
 import ./src/choices { Script, TooLong }
-import ./src/counts { Census, Counts }
+import ./src/counts { Counts }
 import ./src/fields
 import ./src/grammar as grammars
 import ./src/model { Model, trusted_counts }

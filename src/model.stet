@@ -7,10 +7,9 @@
 
 part by_value, trust
 
+import ./census { Census, Vote }
 import ./choices { Question, RecentBytes, Setting }
-import ./counts {
-  Census, Counts, RowId, Tally, ValueId, Vote, are_in_order, context_in, max_total, row_of,
-}
+import ./counts { Counts, RowId, Tally, ValueId, are_in_order, context_in, max_total, row_of }
 import ./grammar { FieldId, Grammar, Options, Site, plain_byte_site }
 import ./range_coder { Shares, rises }
 

@@ -1,5 +1,6 @@
 import random { Rng }
-import ./counts { Census, Tally, max_total }
+import ./census { Census }
+import ./counts { Tally, max_total }
 import ./random_grammars { random_forms, random_message }
 import ./saved
 

@@ -1,6 +1,6 @@
 import random
 import ../pattern { Pattern, digits, field, given, names, number, one_of, repeat, sequence, text }
-import ./counts { Census }
+import ./census { Census }
 import ./model { Model }
 
 fn airports() -> Grammar { Grammar.new([names(["LHR", "JFK"])]) }

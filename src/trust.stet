@@ -20,10 +20,10 @@ pub fn trusted_counts(grammar: Grammar, take census: Census) -> Counts {
     invariant counts.fit(grammar) and counts.by_value.size == all_votes.size
 
     // Without repeats, the model's own test is a fair one.
-    if votes.all(vote => vote.times == 1) { continue }
+    if votes.all(((vote, _)) => vote.times == 1) { continue }
 
     odds = SiteOdds.new(grammar.sites[i], counts.by_site[i], counts.by_value[i])
-    trials = votes.chunks_by(vote => vote.row_id).map(row => odds.trial_of(row))
+    trials = votes.chunks_by(((vote, _)) => vote.row_id).map(row => odds.trial_of(row))
     counts.keep_only(grammar, i, trusted_rows(trials))
   }
 
@@ -66,17 +66,17 @@ fn SiteOdds.new(site: Site, by_site: [Tally], by_value: [Tally]) -> SiteOdds {
 }
 
 // A sample has one say in a row, however many choices it made there.
-fn SiteOdds.trial_of(self, row: [Vote]) -> Trial {
+fn SiteOdds.trial_of(self, row: [(Vote, Int)]) -> Trial {
   proved require row.size > 0
 
   var saving = 0
-  for vote in row {
+  for (vote, samples) in row {
     each_sample = i128(@saving_without(vote)) * vote.times / vote.out_of
     saving =
-      Int.of(saving + each_sample * vote.samples) else panic("memory couldn't hold so many samples")
+      Int.of(saving + each_sample * samples) else panic("memory couldn't hold so many samples")
   }
 
-  Vote { row_id, out_of, .. } = row[0]
+  Vote { row_id, out_of, .. } = row[0].0
   Trial { row_id, saving, has_one_sample: @by_value.totals.get(row_id) == out_of }
 }
 

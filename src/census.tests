@@ -89,10 +89,10 @@ test "each sample votes just as it's counted by itself" (seed: Int) {
   census = Census.of(grammar, samples)
   for site, votes in census.votes {
     contexts = grammar.sites[site].contexts
-    for vote in votes {
+    for (vote, voters) in votes {
       value = census.counts.values[vote.row_id / contexts]
       key = (site, value, vote.row_id % contexts, vote.option, Int(vote.times), Int(vote.out_of))
-      cast[key] = vote.samples
+      cast[key] = voters
     }
   }
 
