@@ -7,21 +7,6 @@
 
 part of model
 
-// A site's `tallies` are as in `Counts.by_value`, and `sums` has the total of those before each
-// one, and then of them all. Its usual odds count for `prior_weight` samples.
-type ValueCounts { site: Site, tallies: List<Tally>, sums: List<Size>, prior_weight: Weight }
-  claim can_be_searched(@tallies, @sums)
-
-spec fn can_be_searched(tallies: [Tally], sums: [Size]) -> Bool {
-  sums.size == tallies.size + 1
-    and (every j in 0..sums.size {
-      every i in 0..j { sums[i] <= sums[j] }
-    })
-    and every j in 0..tallies.size {
-      every i in 0..j { tallies[i].is_before(tallies[j]) }
-    }
-}
-
 // The values that a message has given its fields so far, as the model numbers them. One that the
 // samples never had is as good as none.
 pub type Values { ids: Map<FieldId, ValueId?> = Map() }
@@ -69,8 +54,8 @@ pub fn Model.blend_given(self, question: Question, value: ValueId) -> Blend? {
   claim terminates
 
   counts = @by_value[question.site]
-  usual = @sites[question.site].table(question.context)
-  blend = try counts.blend(try row_of(counts.site, value, question.context), usual, question)
+  row = try counts.row(try row_of(counts.site, value, question.context))
+  blend = Blend.new(row, @sites[question.site].table(question.context), question)
   proof blend.rises_throughout()
   blend
 }
@@ -79,56 +64,29 @@ pub spec fn Model.has_options_for(self, question: Question) -> Bool {
   question.site < @sites.size and question.first <= question.last < @sites[question.site].options
 }
 
-// The shares of the options from `first` to `last`, as `blend` and then `SiteTables.add` would make
-// them. `row` and `sums` are one row's part of a `ValueCounts`. The `usual` bounds share what
-// the row leaves, and `scale` takes them there. It has 32 bits after the point.
-pub type Blend {
-  row: [Tally],
-  sums: [Size],
-  prior_weight: Weight,
-  usual: [u32],
-  scale: Int,
-  first: Size,
-  last: Size,
-}
-  claim can_be_searched(@row, @sums) and every tally in @row { tally.row_id == @row[0].row_id }
+// The shares of the options from `first` to `last`, much as `blend` and then `SiteTables.add` would
+// make them. The `usual` bounds share what the row leaves, and `scale` takes them there. It has 32
+// bits after the point.
+pub type Blend { row: Row, usual: [u32], scale: Int, first: Size, last: Size }
   claim rises(@usual) and Options.of(@usual.size - 1) is not none
   claim @first <= @last < @usual.size - 1
-  claim 0 <= @scale and leaves_room(@sums, @prior_weight, @usual[@usual.size - 1] * @scale)
+  claim 0 <= @scale and @row.leaves_room(@usual[@usual.size - 1] * @scale)
 
 // This calls nothing with a `proved require`, which a program that never codes couldn't prove.
-spec fn leaves_room(sums: [Size], prior_weight: Weight, scaled: Int) -> Bool {
-  total = (sums.last() else 0) - (sums.first() else 0)
-  total >= 0 and scaled <= (certain - total * certain / (total + prior_weight)) * (1 << 32)
+spec fn Row.leaves_room(self, scaled: Int) -> Bool {
+  total = (@sums.last() else 0) - (@sums.first() else 0)
+  total >= 0 and scaled <= (certain - total * certain / (total + @prior_weight)) * (1 << 32)
 }
 
-fn ValueCounts.blend(self, row_id: RowId, usual: [u32], question: Question) -> Blend? {
+fn Blend.new(row: Row, usual: [u32], question: Question) -> Blend {
   proved require rises(usual), Options.of(usual.size - 1) is not none
   proved require question.first <= question.last < usual.size - 1
-  claim if result is some(blend) {
-    blend.first == question.first and blend.last == question.last
-  }
-
+  claim result.first == question.first and result.last == question.last
   claim never panics
 
-  start = @tallies.partition_point(tally => tally.row_id < row_id)
-
-  // A row has at most one tally for each option.
-  options = usual.size - 1
-  size = @tallies[start..].first_items(options).partition_point(tally => tally.row_id <= row_id)
-  if size == 0 { return none }
-
-  sums = @sums[start..start + size + 1]
-  left = certain - learned(sums, size, @prior_weight)
-  Blend {
-    row: @tallies[start..start + size],
-    sums,
-    prior_weight: @prior_weight,
-    usual,
-    scale: (left << 32) / usual[options],
-    first: question.first,
-    last: question.last,
-  }
+  left = certain - row.learned(row.total())
+  scale = (left << 32) / usual[usual.size - 1]
+  Blend { row, usual, scale, first: question.first, last: question.last }
 }
 
 pub Blend is Shares {
@@ -145,19 +103,10 @@ fn Blend.bound_of(self, option: Int) -> u32 {
   claim never panics
   claim terminates
 
-  earlier = @row.partition_point(tally => tally.option < option)
+  earlier = @row.count_before(option)
   floor = floor_among(@usual.size - 1)
-  proof @learning_grows(earlier, @row.size)
-  u32(((@usual[option] * @scale) >> 32) + learned(@sums, earlier, @prior_weight) + option * floor)
-}
-
-// The share of a row's first so many tallies.
-fn learned(sums: [Size], tallies: Size, prior_weight: Weight) -> Int {
-  proved require tallies < sums.size and sums[0] <= sums[tallies] <= sums[sums.size - 1]
-  claim 0 <= result <= certain
-  claim never panics
-
-  estimate(sums[tallies] - sums[0], sums[sums.size - 1] - sums[0], 0, prior_weight)
+  proof @row.learning_grows(earlier, @row.total())
+  u32(((@usual[option] * @scale) >> 32) + @row.learned(earlier) + option * floor)
 }
 
 proof fn Blend.rises_throughout(self) {
@@ -174,36 +123,27 @@ proof fn Blend.rises_between(self, lower: Int, higher: Int) {
   require 0 <= lower < higher < @usual.size
   claim @bound_of(lower) < @bound_of(higher)
 
-  spec fewer = @row.partition_point(tally => tally.option < lower)
-  spec more = @row.partition_point(tally => tally.option < higher)
-  @learning_grows(fewer, more)
+  @row.learning_grows(@row.count_before(lower), @row.count_before(higher))
 }
 
-proof fn Blend.learning_grows(self, fewer: Size, more: Size) {
-  require fewer <= more <= @row.size
-  claim learned(@sums, fewer, @prior_weight) <= learned(@sums, more, @prior_weight)
+proof fn Row.learning_grows(self, fewer: Int, more: Int) {
+  require 0 <= fewer <= more <= @total()
+  claim @learned(fewer) <= @learned(more)
 }
 
 // Each halving of the prior weight has to save the samples this much, which is half a bit.
 // Otherwise a tie, or two samples that agree by chance, would have every value trusted.
 const price_of_trust = 1 << (log_fraction_bits - 1)
 
-fn ValueCounts.new(site: Site, usual: SiteTables, tallies: [Tally]) -> ValueCounts {
+// Learns how far to trust a site's counts by value. They're tried against the very shares that
+// they'd replace, floors and rounding included, so this needs the `usual` tables.
+fn weigh_values(site: Site, usual: SiteTables, tallies: [Tally]) -> WeightedCounts {
   proved require usual.cover(site.options), can_be_blended(tallies, site.options)
   proved require are_in_order(tallies)
-  claim result.tallies == tallies
   claim never panics
 
   priors = tallies.map(tally => usual.chance(context_in(site, tally.row_id), tally.option))
-  prior_weight = best_prior_weight(tallies, priors, price_of_trust)
-  var sums: List<Size> = [0]
-  for done, tally in tallies {
-    invariant can_be_searched(tallies[..done], sums) and sums[done] == total_of(tallies[..done])
-
-    sums.push(sums[done] + tally.count)
-  }
-
-  ValueCounts { site, tallies, sums, prior_weight }
+  WeightedCounts.new(site, tallies, best_prior_weight(tallies, priors, price_of_trust))
 }
 
 fn SiteTables.chance(self, context: Size, option: Size) -> Int {

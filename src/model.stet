@@ -5,7 +5,7 @@
 // chance runs in the minutes of a time aren't. It's all in integers, since both ends of a link have
 // to get exactly the same shares.
 
-part by_value, trust
+part by_value, trust, weighted
 
 import ./census { Census, Vote }
 import ./choices { Question, RecentBytes, Setting }
@@ -24,20 +24,13 @@ const reserve = certain / 256
 fn floor_among(options: Options) -> Int { reserve / options + 1 }
 
 // A site's tables lie end to end in `bounds`, and `table_at` has where each context's begins. The
-// one at 0 is for contexts that have none of their own. It's blended from even odds, which count
-// for `even_weight` samples, and any others are blended from it, by `overall_weight`.
-data SiteTables {
-  options: Options,
-  bounds: List<u32> = [],
-  table_at: List<Size> = [],
-  even_weight: Weight,
-  overall_weight: Weight = 1,
-}
+// one at 0 is for contexts that have none of their own.
+data SiteTables { options: Options, bounds: List<u32> = [], table_at: List<Size> = [] }
 
 pub type Model {
   sites: List<SiteTables>,
   value_ids: Map<List<u8>, ValueId>,
-  by_value: List<ValueCounts>,
+  by_value: List<WeightedCounts>,
 }
   claim plain_byte_site < @sites.size and @sites[plain_byte_site].cover(256)
   claim every tables in @sites { tables.cover(tables.options) }
@@ -67,10 +60,13 @@ pub fn Model.new(grammar: Grammar, counts: Counts) -> Model {
   claim never panics
   claim terminates
 
-  sites =
-    List.filled_by(grammar.sites.size, i => SiteTables.new(grammar.sites[i], counts.by_site[i]))
+  sites = List.filled_by(grammar.sites.size, i => {
+    overall = Overall.new(grammar.sites[i], counts.by_site[i])
+    SiteTables.new(grammar.sites[i], counts.by_site[i], overall)
+  })
+
   by_value = List.filled_by(sites.size, i => {
-    ValueCounts.new(grammar.sites[i], sites[i], counts.by_value.get(i) else [])
+    weigh_values(grammar.sites[i], sites[i], counts.by_value.get(i) else [])
   })
 
   var value_ids = Map<List<u8>, ValueId>()
@@ -119,28 +115,42 @@ pub fn Model.prefers_verbatim(self, line: Str) -> Bool {
   (cost >> log_fraction_bits) > 8 * (line.size + 1)
 }
 
-fn SiteTables.new(site: Site, tallies: [Tally]) -> SiteTables {
+// A site's `odds` whatever the context. They blend its `totals` with even odds, which count for
+// `even_weight` samples. Within a context, they count for `weight` samples themselves.
+data Overall { totals: List<Tally>, even_weight: Weight, odds: List<Int>, weight: Weight = 1 }
+
+fn Overall.new(site: Site, tallies: [Tally]) -> Overall {
   proved require can_be_blended(tallies, site.options)
-  claim result.cover(site.options)
+  claim result.odds.size == site.options and are_odds(result.odds)
+  claim can_be_blended(result.totals, site.options) and are_in_order(result.totals)
   claim never panics
 
   even = List.filled(site.options, certain / site.options)
   totals = without_contexts(tallies, site.options)
   even_weight = best_prior_weight(totals, totals.map(tally => even[tally.option]))
-  overall = blend(totals, even, even_weight)
+  odds = blend(totals, even, even_weight)
+  if site.contexts == 1 { return Overall { totals, even_weight, odds } }
 
-  var tables = SiteTables { options: site.options, even_weight }
-  tables.add(overall)
+  weight = best_prior_weight(tallies, tallies.map(tally => odds[tally.option]))
+  Overall { totals, even_weight, odds, weight }
+}
+
+fn SiteTables.new(site: Site, tallies: [Tally], overall: Overall) -> SiteTables {
+  proved require can_be_blended(tallies, site.options)
+  proved require overall.odds.size == site.options, are_odds(overall.odds)
+  claim result.cover(site.options)
+  claim never panics
+
+  var tables = SiteTables { options: site.options }
+  tables.add(overall.odds)
   if site.contexts == 1 { return tables }
 
-  prior_weight = best_prior_weight(tallies, tallies.map(tally => overall[tally.option]))
-  tables.overall_weight = prior_weight
   for row in rows(tallies) {
     // A context that was seen once says too little to be worth a table.
     if total_count(row) == 1 { continue }
     tables.table_at.grow_to(row[0].row_id, 0)
     tables.table_at.push(tables.bounds.size)
-    tables.add(blend(row, overall, prior_weight))
+    tables.add(blend(row, overall.odds, overall.weight))
   }
 
   tables
@@ -178,7 +188,7 @@ fn SiteTables.add(edit self, odds: [Int]) {
 
 fn without_contexts(tallies: [Tally], options: Options) -> List<Tally> {
   proved require can_be_blended(tallies, options)
-  claim can_be_blended(result, options)
+  claim can_be_blended(result, options) and are_in_order(result)
   claim never panics
 
   var counts = List.filled(options, 0), totals = List<Tally>()

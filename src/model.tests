@@ -160,18 +160,20 @@ fn random_row(edit rng: random.Rng, options: Size) -> List<Tally> {
   row
 }
 
+fn random_table(edit rng: random.Rng, options: Size) -> List<u32> {
+  site = Site { options, contexts: 1 }
+  tallies = random_row(edit rng, options)
+  SiteTables.new(site, tallies, Overall.new(site, tallies)).bounds
+}
+
 // The row is put between two others, which mustn't affect it.
 fn blended_bounds(row: [Tally], usual: [u32], weight: Weight, question: Question) -> List<u32>? {
   site = Site { options: usual.size - 1, contexts: 3 }
   tallies = [Tally { row_id: 0, option: 0, count: 5 }].list()
     + row.map(tally => Tally { ..tally, row_id: 1 })
     + [Tally { row_id: 2, option: 0, count: 7 }]
-  counts = ValueCounts {
-    ..ValueCounts.new(site, SiteTables.new(site, []), tallies),
-    prior_weight: weight,
-  }
-
-  blend = try counts.blend(1, usual, question)
+  counts = WeightedCounts.new(site, tallies, weight)
+  blend = Blend.new(try counts.row(1), usual, question)
   List.filled_by(blend.symbols() + 1, at => blend.bound(at))
 }
 
@@ -191,7 +193,7 @@ fn whole_table(row: [Tally], usual: [u32], weight: Weight) -> List<u32> {
 test "a value's bounds are exactly those of its whole table" (seed: Int) {
   var rng = random.new(seed)
   options = rng.between(2, 60)
-  usual = SiteTables.new(Site { options, contexts: 1 }, random_row(edit rng, options)).bounds
+  usual = random_table(edit rng, options)
   row = random_row(edit rng, options)
   weight = 1 << rng.below(17)
   first = rng.below(options)
@@ -206,7 +208,7 @@ test "a value's bounds are exactly those of its whole table" (seed: Int) {
 test "a value's table blends its counts with the usual odds, and starves no option" (seed: Int) {
   var rng = random.new(seed)
   options = rng.between(2, 60)
-  usual = SiteTables.new(Site { options, contexts: 1 }, random_row(edit rng, options)).bounds
+  usual = random_table(edit rng, options)
   row = random_row(edit rng, options)
   weight = 1 << rng.below(17)
   bounds = blended_bounds(row, usual, weight, Question { site: 0, last: options - 1 }) else return

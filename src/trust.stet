@@ -22,8 +22,8 @@ pub fn trusted_counts(grammar: Grammar, take census: Census) -> Counts {
     // Without repeats, the model's own test is a fair one.
     if votes.all(((vote, _)) => vote.times == 1) { continue }
 
-    odds = SiteOdds.new(grammar.sites[i], counts.by_site[i], counts.by_value[i])
-    trials = votes.chunks_by(((vote, _)) => vote.row_id).map(row => odds.trial_of(row))
+    site = SiteCounts.new(grammar.sites[i], counts.by_site[i], counts.by_value[i])
+    trials = votes.chunks_by(((vote, _)) => vote.row_id).map(row => site.trial_of(row))
     counts.keep_only(grammar, i, trusted_rows(trials))
   }
 
@@ -49,70 +49,63 @@ fn trusted_rows(trials: [Trial]) -> Set<RowId> {
   Set.of(trusted.map(trial => trial.row_id))
 }
 
-// The counts that a model would blend at a site. Each layer's odds are the prior ones of the next.
-type SiteOdds { site: Site, overall: Layer, by_context: Layer, by_value: Layer }
+// A site's counts, weighted as a model would weigh them. The odds that each of these gives are the
+// prior odds of the next.
+type SiteCounts { overall: WeightedCounts, by_context: WeightedCounts, by_value: WeightedCounts }
 
-fn SiteOdds.new(site: Site, by_site: [Tally], by_value: [Tally]) -> SiteOdds {
-  proved require can_be_blended(by_site, site.options), can_be_blended(by_value, site.options)
-  proved require are_in_order(by_value)
+fn SiteCounts.new(site: Site, by_context: [Tally], by_value: [Tally]) -> SiteCounts {
+  proved require can_be_blended(by_context, site.options), are_in_order(by_context)
+  proved require can_be_blended(by_value, site.options), are_in_order(by_value)
 
-  usual = SiteTables.new(site, by_site)
-  SiteOdds {
-    site,
-    overall: Layer.new(without_contexts(by_site, site.options), usual.even_weight),
-    by_context: Layer.new(by_site, usual.overall_weight),
-    by_value: Layer.new(by_value, ValueCounts.new(site, usual, by_value).prior_weight),
+  overall = Overall.new(site, by_context)
+  SiteCounts {
+    overall: WeightedCounts.new(site, overall.totals, overall.even_weight),
+    by_context: WeightedCounts.new(site, by_context, overall.weight),
+    by_value: weigh_values(site, SiteTables.new(site, by_context, overall), by_value),
   }
 }
 
-// A sample has one say in a row, however many choices it made there.
-fn SiteOdds.trial_of(self, row: [(Vote, Int)]) -> Trial {
-  proved require row.size > 0
+// The votes are all of one row's. A sample has one say in it, however many choices it made there.
+fn SiteCounts.trial_of(self, votes: [(Vote, Int)]) -> Trial {
+  proved require votes.size > 0
 
+  (first, _) = votes[0]
+  row = @by_value.voted_row(first.row_id)
   var saving = 0
-  for (vote, samples) in row {
-    each_sample = i128(@saving_without(vote)) * vote.times / vote.out_of
+  for (vote, samples) in votes {
+    each_sample = i128(@saving_without(vote, row)) * vote.times / vote.out_of
     saving =
       Int.of(saving + each_sample * samples) else panic("memory couldn't hold so many samples")
   }
 
-  Vote { row_id, out_of, .. } = row[0].0
-  Trial { row_id, saving, has_one_sample: @by_value.totals.get(row_id) == out_of }
+  Trial { row_id: first.row_id, saving, has_one_sample: row.total() == first.out_of }
 }
 
-// What the value would save on one of a sample's choices, had that sample not been counted.
-fn SiteOdds.saving_without(self, vote: Vote) -> Int {
+// What a value's row would save on one of a sample's choices, had that sample not been counted.
+fn SiteCounts.saving_without(self, vote: Vote, row: Row) -> Int {
   claim -max_log < result < max_log
 
-  var usual = @overall.chance_without(vote, 0, certain / @site.options)
-  if @site.contexts > 1 {
-    usual = @by_context.chance_without(vote, context_in(@site, vote.row_id), usual)
+  site = @by_value.site
+  var usual = @overall.voted_row(0).chance_without(vote, certain / site.options)
+  if site.contexts > 1 {
+    usual = @by_context.voted_row(context_in(site, vote.row_id)).chance_without(vote, usual)
   }
 
-  given = @by_value.chance_without(vote, vote.row_id, usual)
-  floor = floor_among(@site.options)
-  scaled_log2(u32(given + floor)) - scaled_log2(u32(usual + floor))
+  with_value = row.chance_without(vote, usual)
+  floor = floor_among(site.options)
+  scaled_log2(u32(with_value + floor)) - scaled_log2(u32(usual + floor))
 }
 
-// `counts` are by row and option, and `totals` by row.
-type Layer { counts: Map<(Size, Size), Size>, totals: Map<Size, Size>, prior_weight: Weight }
-
-fn Layer.new(tallies: [Tally], prior_weight: Weight) -> Layer {
-  proved require total_of(tallies) <= max_total
-
-  Layer {
-    counts: Map.of(tallies, tally => ((tally.row_id, tally.option), Size(tally.count))),
-    totals: Map.of(rows(tallies), row => (row[0].row_id, Size(total_count(row)))),
-    prior_weight,
-  }
+fn WeightedCounts.voted_row(self, row_id: RowId) -> Row {
+  @row(row_id) else panic("every vote's row has counts")
 }
 
-fn Layer.chance_without(self, vote: Vote, row_id: RowId, prior: Int) -> Int {
+fn Row.chance_without(self, vote: Vote, prior: Int) -> Int {
   proved require 0 <= prior <= certain
   claim 0 <= result <= certain
 
-  count = (@counts.get((row_id, vote.option)) else 0) - vote.times
-  total = (@totals.get(row_id) else 0) - vote.out_of
+  count = @count_before(vote.option + 1) - @count_before(vote.option) - vote.times
+  total = @total() - vote.out_of
   if not 0 <= count <= total { panic("every vote is among the counts") }
   estimate(count, total, prior, @prior_weight)
 }
