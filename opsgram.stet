@@ -8,6 +8,8 @@ pub module
 must only panic explicitly
 must terminate
 
+part src/codec_lemmas
+
 import system
 import ./src/census { Census }
 import ./src/choices { Script, TooLong }
@@ -75,25 +77,10 @@ fn Codec.of_counts(take grammar: Grammar, take counts: Counts) -> Codec {
 // two ends of a link should compare these once, before they send any.
 pub fn Codec.fingerprint(self) -> u32 { saved.checksum(@grammar, @counts) }
 
-// The packet is the range coding of some choices that make the message.
-pub spec fn Codec.carries(self, packet: [u8], message: [u8]) -> Bool {
-  @carries_in_blocks(packet, message, block: 1)
-}
-
-// The same, followed by the fewest zeros that make whole blocks.
-pub spec fn Codec.carries_in_blocks(self, packet: [u8], message: [u8], block: Block) -> Bool {
-  packets.carries(@grammar, @model, packet, message, block)
-}
-
-// Whatever follows them, these bytes could only be the packet of a message that's over the limit.
-pub spec fn Codec.starts_too_long(self, packet: [u8], max_size: Size) -> Bool {
-  packets.starts_too_long(@grammar, @model, packet, max_size)
-}
-
 // Makes a packet of any text. Lines that don't parse travel as plain text. The packet ends with the
 // fewest zeros that make it a whole number of blocks.
 pub fn Codec.encode(self, message: Str, block: Block = 1) -> List<u8> {
-  claim @carries_in_blocks(result, message, block)
+  claim @carries(result, message, block)
 
   // The block only adds zeros to the usual packet.
   claim range_coder.fills_out(result, packets.write(@grammar, @model, message), block)
@@ -125,9 +112,9 @@ pub fn Codec.decode(
   claim if succeeds { result.size <= max_size }
 
   // It accepts the packets that carry a message within the limit, and no others.
-  claim if succeeds { @carries_in_blocks(packet, result, block) }
+  claim if succeeds { @carries(packet, result, block) }
   claim every sent: Text {
-    if @carries_in_blocks(packet, sent, block) {
+    if @carries(packet, sent, block) {
       if sent.size <= max_size { succeeds and result == sent } else { fails :longer_than(_) }
     }
   }
@@ -169,15 +156,6 @@ pub fn Codec.classify(self, message: Str) -> List<Line> {
   lines
 }
 
-// The lines and forms that `encode` is proved to send.
-spec fn lines_of(grammar: Grammar, text: Str) -> List<Line> {
-  decreases text.size
-
-  if text.is_empty() { return [] }
-  (line, rest) = choices.first_line(text)
-  [Line { text: line.text, form: parse_alone(grammar, line.text)?.form }] + lines_of(grammar, rest)
-}
-
 // Lists the fields that a message sets, in the order in which they end.
 pub fn Codec.fields(self, message: Str) -> List<Field> {
   // They come from the very choices that `encode` is proved to send.
@@ -189,65 +167,24 @@ pub fn Codec.fields(self, message: Str) -> List<Field> {
   fields.of_message(@grammar, message)
 }
 
-// No packet is the start of a longer one.
-pub proof fn Codec.no_packet_starts_another(self, packet: [u8], longer: [u8]) {
-  require packet.is_prefix_of(longer)
-  claim every a: Text {
-    every b: Text {
-      if @carries(packet, a) and @carries(longer, b) { packet.size == longer.size }
-    }
-  }
+// The rest of this file defines the terms that the claims above use. None of it runs.
 
-  @no_filled_packet_starts_another(packet, longer, block: 1)
+// The packet is the range coding of some choices that make the message, followed by the fewest
+// zeros that make whole blocks.
+pub spec fn Codec.carries(self, packet: [u8], message: [u8], block: Block) -> Bool {
+  packets.carries(@grammar, @model, packet, message, block)
 }
 
-// Nor is it once both are filled out to the same block.
-pub proof fn Codec.no_filled_packet_starts_another(self, packet: [u8], longer: [u8], block: Block) {
-  require packet.is_prefix_of(longer)
-  claim every a: Text {
-    every b: Text {
-      if @carries_in_blocks(packet, a, block) and @carries_in_blocks(longer, b, block) {
-        packet.size == longer.size
-      }
-    }
-  }
-
-  if packet.size < longer.size {
-    packets.no_packet_starts_another(@grammar, @model, packet, longer, block)
-  }
+// Whatever follows them, these bytes could only be the packet of a message that's over the limit.
+pub spec fn Codec.starts_too_long(self, packet: [u8], max_size: Size) -> Bool {
+  packets.starts_too_long(@grammar, @model, packet, max_size)
 }
 
-// Bytes that start with a usual packet are only a packet in blocks if the rest is its filling.
-pub proof fn Codec.only_zeros_follow_a_packet(self, usual: [u8], longer: [u8], block: Block) {
-  require usual.is_prefix_of(longer)
-  claim every a: Text {
-    every b: Text {
-      if @carries(usual, a) and @carries_in_blocks(longer, b, block) {
-        range_coder.fills_out(longer, usual, block)
-      }
-    }
-  }
+// The lines and forms that `encode` is proved to send.
+spec fn lines_of(grammar: Grammar, text: Str) -> List<Line> {
+  decreases text.size
 
-  packets.only_zeros_follow_a_packet(@grammar, @model, usual, longer, block)
-}
-
-// A packet that's cut short or added to only seems too long if its message is.
-pub proof fn Codec.spoiling_adds_no_length(
-  self,
-  packet: [u8],
-  message: [u8],
-  block: Block,
-  arrived: [u8],
-  max_size: Size,
-) {
-  require @carries_in_blocks(packet, message, block)
-  require arrived.is_prefix_of(packet) or packet.is_prefix_of(arrived)
-  claim if @starts_too_long(arrived, max_size) { message.size > max_size }
-
-  packets.spoiling_adds_no_length(@grammar, @model, packet, message, block, arrived, max_size)
-}
-
-// Loading what a codec saved gives that very codec.
-pub proof fn a_saved_codec_comes_back(codec: Codec) {
-  claim identical(Codec.load(codec.grammar, codec.save()), codec)
+  if text.is_empty() { return [] }
+  (line, rest) = choices.first_line(text)
+  [Line { text: line.text, form: parse_alone(grammar, line.text)?.form }] + lines_of(grammar, rest)
 }

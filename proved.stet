@@ -27,7 +27,7 @@ pub fn send_cut_short(
   packet = codec.encode(message, block)
   if lost > packet.size { return none }
   arrived = packet[..packet.size - lost]
-  proof codec.no_filled_packet_starts_another(arrived, packet, block)
+  proof codec.no_packet_starts_another(arrived, packet, block)
   proof codec.spoiling_adds_no_length(packet, message, block, arrived, max_size)
   codec.decode(arrived, max_size, block)
 }
@@ -45,7 +45,7 @@ pub fn send_with_more(
 
   packet = codec.encode(message, block)
   arrived = concat([packet, added])
-  proof codec.no_filled_packet_starts_another(packet, arrived, block)
+  proof codec.no_packet_starts_another(packet, arrived, block)
   proof codec.spoiling_adds_no_length(packet, message, block, arrived, max_size)
   codec.decode(arrived, max_size, block)
 }
