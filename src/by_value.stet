@@ -33,21 +33,26 @@ pub fn Values.set(edit self, model: Model, field: FieldId, text: [u8]) {
 fn Values.of(self, field: FieldId) -> ValueId? { try @ids.get(field) }
 
 // The shares for the value that a question is given, or none if the model's usual ones apply.
-pub inline fn Values.blend(self, model: Model, grammar: Grammar, question: Question) -> Blend? {
+pub inline fn Values.shares_for(
+  self,
+  model: Model,
+  grammar: Grammar,
+  question: Question,
+) -> ValueShares? {
   from model
   proved require model.covers(grammar), question.fits(grammar)
 
   // This is all that a grammar without fields pays for them.
   if @ids.is_empty() { return none }
   field = try grammar.sites[question.site].given
-  model.blend_given(question, try @of(field))
+  model.value_shares(question, try @of(field))
 }
 
 // A question's shares for a value, or none if the samples never had the value at this question.
-pub fn Model.blend_given(self, question: Question, value: ValueId) -> Blend? {
+pub fn Model.value_shares(self, question: Question, value: ValueId) -> ValueShares? {
   proved require @has_options_for(question)
-  claim if result is some(blend) {
-    rises(blend.bounds()) and blend.bounds().size == question.last - question.first + 2
+  claim if result is some(shares) {
+    rises(shares.bounds()) and shares.bounds().size == question.last - question.first + 2
   }
 
   claim never panics
@@ -55,19 +60,19 @@ pub fn Model.blend_given(self, question: Question, value: ValueId) -> Blend? {
 
   counts = @by_value[question.site]
   row = try counts.row(try row_of(counts.site, value, question.context))
-  blend = Blend.new(row, @sites[question.site].table(question.context), question)
-  proof blend.rises_throughout()
-  blend
+  shares = ValueShares.new(row, @sites[question.site].table(question.context), question)
+  proof shares.rises_throughout()
+  shares
 }
 
 pub spec fn Model.has_options_for(self, question: Question) -> Bool {
   question.site < @sites.size and question.first <= question.last < @sites[question.site].options
 }
 
-// The shares of the options from `first` to `last`, much as `blend` and then `SiteTables.add` would
-// make them. The `usual` bounds share what the row leaves, and `scale` takes them there. It has 32
-// bits after the point.
-pub type Blend { row: Row, usual: [u32], scale: Int, first: Size, last: Size }
+// The shares of the options from `first` to `last`, much as `blended_odds` and then
+// `SiteTables.add` would make them. The `usual` bounds share what the row leaves, and `scale` takes
+// them there. It has 32 bits after the point.
+pub type ValueShares { row: Row, usual: [u32], scale: Int, first: Size, last: Size }
   claim rises(@usual) and Options.of(@usual.size - 1) is not none
   claim @first <= @last < @usual.size - 1
   claim 0 <= @scale and @row.leaves_room(@usual[@usual.size - 1] * @scale)
@@ -78,7 +83,7 @@ spec fn Row.leaves_room(self, scaled: Int) -> Bool {
   total >= 0 and scaled <= (certain - total * certain / (total + @prior_weight)) * (1 << 32)
 }
 
-fn Blend.new(row: Row, usual: [u32], question: Question) -> Blend {
+fn ValueShares.new(row: Row, usual: [u32], question: Question) -> ValueShares {
   proved require rises(usual), Options.of(usual.size - 1) is not none
   proved require question.first <= question.last < usual.size - 1
   claim result.first == question.first and result.last == question.last
@@ -86,10 +91,10 @@ fn Blend.new(row: Row, usual: [u32], question: Question) -> Blend {
 
   left = certain - row.learned(row.total())
   scale = (left << 32) / usual[usual.size - 1]
-  Blend { row, usual, scale, first: question.first, last: question.last }
+  ValueShares { row, usual, scale, first: question.first, last: question.last }
 }
 
-pub Blend is Shares {
+pub ValueShares is Shares {
   spec fn bounds(self) -> [u32] {
     List.filled_by(@last - @first + 2, at => @bound_of(@first + at))
   }
@@ -98,7 +103,7 @@ pub Blend is Shares {
   inline fn bound(self, at: Size) -> u32 { @bound_of(@first + at) }
 }
 
-fn Blend.bound_of(self, option: Int) -> u32 {
+fn ValueShares.bound_of(self, option: Int) -> u32 {
   proved require 0 <= option < @usual.size
   claim never panics
   claim terminates
@@ -109,7 +114,7 @@ fn Blend.bound_of(self, option: Int) -> u32 {
   u32(((@usual[option] * @scale) >> 32) + @row.learned(earlier) + option * floor)
 }
 
-proof fn Blend.rises_throughout(self) {
+proof fn ValueShares.rises_throughout(self) {
   claim rises(@bounds())
 
   prove every j in @first..@last + 2 {
@@ -119,7 +124,7 @@ proof fn Blend.rises_throughout(self) {
   }
 }
 
-proof fn Blend.rises_between(self, lower: Int, higher: Int) {
+proof fn ValueShares.rises_between(self, lower: Int, higher: Int) {
   require 0 <= lower < higher < @usual.size
   claim @bound_of(lower) < @bound_of(higher)
 

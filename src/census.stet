@@ -21,7 +21,7 @@ pub fn Census.of(grammar: Grammar, samples: [Text]) -> Census {
 
   var seen = Seen.new(grammar)
   for sample in samples {
-    var counter = Counter { script: Script.of(grammar, sample, _ => false), seen }
+    var counter = Counter { script: Script.of(grammar, sample, choices.never_verbatim), seen }
     choices.retell(grammar, sample, edit counter)
     seen = take counter.seen
     seen.end_sample()

@@ -10,8 +10,9 @@
 part transcript
 
 import ./grammar {
-  Ending, Grammar, Number, digit_contexts, ending_site, first_form, is_sound, is_verbatim_site,
-  kind_site, no_line, plain_byte_site, plain_line, round_contexts, verbatim_byte_site,
+  Ending, FieldId, Grammar, Number, digit_contexts, ending_site, first_form, is_sound,
+  is_verbatim_site, kind_site, no_line, plain_byte_site, plain_line, round_contexts,
+  verbatim_byte_site,
 }
 import ./parser { Parser, another_round, parse_alone, stop_repeating }
 
@@ -24,10 +25,11 @@ pub spec fn Question.fits(self, grammar: Grammar) -> Bool {
   @site < grammar.sites.size and @first <= @last < grammar.sites[@site].options
 }
 
-pub data Line { text: Str, ending: Ending }
+// A line as it stands in its message, before it's parsed.
+pub data RawLine { text: Str, ending: Ending }
 
 // Splits off the first line, and returns it with the text after it.
-pub fn first_line(text: Str) -> (Line, Str) {
+pub fn first_line(text: Str) -> (RawLine, Str) {
   claim result.0.text.bytes + result.0.ending.spelling.bytes + result.1.bytes == text.bytes
   claim not result.0.text.has('\n')
   claim if result.0.ending is :missing { result.1.is_empty() }
@@ -35,9 +37,9 @@ pub fn first_line(text: Str) -> (Line, Str) {
   claim never panics
 
   (line, after) = text.cut('\n')
-  rest = after else return (Line { text: line, ending: :missing }, "")
-  if line.strip_suffix("\r") is some(bare) { return (Line { text: bare, ending: :cr_lf }, rest) }
-  (Line { text: line, ending: :lf }, rest)
+  rest = after else return (RawLine { text: line, ending: :missing }, "")
+  if line.strip_suffix("\r") is some(bare) { return (RawLine { text: bare, ending: :cr_lf }, rest) }
+  (RawLine { text: line, ending: :lf }, rest)
 }
 
 // The choices are those of each of the text's lines in turn, and each line's are its own.
@@ -52,7 +54,7 @@ pub spec fn go_line_by_line(choices: [Size], grammar: Grammar, text: Str) -> Boo
 }
 
 // A line is only plain if it doesn't parse by itself.
-spec fn of_line(grammar: Grammar, line: Line, is_verbatim: Bool) -> List<Size> {
+spec fn of_line(grammar: Grammar, line: RawLine, is_verbatim: Bool) -> List<Size> {
   ending = Size(Int(line.ending))
   if parse_alone(grammar, line.text) is some(parsed) {
     return [Size(first_form + parsed.form)] + parsed.choices + [ending]
@@ -64,6 +66,9 @@ spec fn of_line(grammar: Grammar, line: Line, is_verbatim: Bool) -> List<Size> {
 }
 
 spec fn spelled_out(bytes: [u8]) -> List<Size> { bytes.map(byte => Size(byte)) }
+
+// The `is_verbatim` for all but encoding, which alone has a model's odds to decide by.
+pub fn never_verbatim(_line: Str) -> Bool { false }
 
 // `is_verbatim` is asked about each line that doesn't parse.
 internal fn of_message(grammar: Grammar, message: Str, is_verbatim: fn(Str) -> Bool) -> List<Size> {
@@ -99,7 +104,7 @@ internal fn of_message(grammar: Grammar, message: Str, is_verbatim: fn(Str) -> B
 
 inline fn add_line(
   grammar: Grammar,
-  line: Line,
+  line: RawLine,
   edit parser: Parser,
   edit choices: List<Size>,
   is_verbatim: fn(Str) -> Bool,
@@ -164,7 +169,7 @@ internal trait Answerer {
     claim if fails { @is_stuck(grammar) and @answers() == (old self).answers() }
     claim @settings() == (old self).settings()
 
-  set_field(edit self, grammar: Grammar, field: Size, text: [u8])
+  set_field(edit self, grammar: Grammar, field: FieldId, text: [u8])
     proved require @is_ready(grammar), field < grammar.field_names.size
     claim @is_ready(grammar) and @answers() == (old self).answers()
     claim @settings() == (old self).settings() + [Setting { field, text }]
@@ -456,10 +461,10 @@ fn replay_number(
 pub type Script {
   pub readonly choices: List<Size>,
   answered: Size = 0,
-  given: ProofOnly<List<Answer>> = proof_only([]),
-  heard: ProofOnly<List<Setting>> = proof_only([]),
+  past_answers: ProofOnly<List<Answer>> = proof_only([]),
+  past_settings: ProofOnly<List<Setting>> = proof_only([]),
 }
-  claim @answered <= @choices.size and options_of(@given) == @choices[..@answered]
+  claim @answered <= @choices.size and options_of(@past_answers) == @choices[..@answered]
 
 pub spec fn options_of(answers: [Answer]) -> List<Size> { answers.map(answer => answer.option) }
 
@@ -471,19 +476,19 @@ internal fn Script.of(grammar: Grammar, message: Str, is_verbatim: fn(Str) -> Bo
 }
 
 pub Script is Answerer {
-  spec fn answers(self) -> [Answer] { @given }
-  spec fn settings(self) -> [Setting] { @heard }
+  spec fn answers(self) -> [Answer] { @past_answers }
+  spec fn settings(self) -> [Setting] { @past_settings }
 
   inline fn answer(edit self, grammar: Grammar, question: Question) -> Size {
     choice = @choices.get(@answered) else panic("a message had too few choices")
     if not question.first <= choice <= question.last { panic("a choice wasn't among its options") }
     @answered += 1
-    @given = proof_only(@given + [Answer { question, option: choice }])
+    @past_answers = proof_only(@past_answers + [Answer { question, option: choice }])
     choice
   }
 
-  inline fn set_field(edit self, grammar: Grammar, field: Size, text: [u8]) {
-    @heard = proof_only(@heard + [Setting { field, text }])
+  inline fn set_field(edit self, grammar: Grammar, field: FieldId, text: [u8]) {
+    @past_settings = proof_only(@past_settings + [Setting { field, text }])
   }
 }
 

@@ -1,7 +1,7 @@
 // Lists a message's fields, by replaying the choices that would be sent for it.
 
 import ./choices { Answer, Answerer, Question, Script, Setting, Transcript }
-import ./grammar { Grammar, ending_site }
+import ./grammar { FieldId, Grammar, ending_site }
 
 // `line` is counted from 0.
 pub data Field { line: Size, name: Text, text: Text }
@@ -25,7 +25,7 @@ spec fn stand_for(found: [Field], settings: [Setting], grammar: Grammar) -> Bool
 pub fn of_message(grammar: Grammar, message: Str) -> List<Field> {
   claim are_set_by(result, grammar, message)
 
-  var lister = Lister { script: Script.of(grammar, message, _ => false) }
+  var lister = Lister { script: Script.of(grammar, message, choices.never_verbatim) }
   choices.retell(grammar, message, edit lister)
   lister.script.finish()
   lister.found
@@ -47,7 +47,7 @@ Lister is Answerer {
     option
   }
 
-  fn set_field(edit self, grammar: Grammar, field: Size, text: [u8]) {
+  fn set_field(edit self, grammar: Grammar, field: FieldId, text: [u8]) {
     @script.set_field(grammar, field, text)
     @found.push(Field { line: @line, name: grammar.field_names[field], text: whole_text(text) })
   }

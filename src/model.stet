@@ -128,7 +128,7 @@ fn Overall.new(site: Site, tallies: [Tally]) -> Overall {
   even = List.filled(site.options, certain / site.options)
   totals = without_contexts(tallies, site.options)
   even_weight = best_prior_weight(totals, totals.map(tally => even[tally.option]))
-  odds = blend(totals, even, even_weight)
+  odds = blended_odds(totals, even, even_weight)
   if site.contexts == 1 { return Overall { totals, even_weight, odds } }
 
   weight = best_prior_weight(tallies, tallies.map(tally => odds[tally.option]))
@@ -150,7 +150,7 @@ fn SiteTables.new(site: Site, tallies: [Tally], overall: Overall) -> SiteTables 
     if total_count(row) == 1 { continue }
     tables.table_at.grow_to(row[0].row_id, 0)
     tables.table_at.push(tables.bounds.size)
-    tables.add(blend(row, overall.odds, overall.weight))
+    tables.add(blended_odds(row, overall.odds, overall.weight))
   }
 
   tables
@@ -229,7 +229,7 @@ fn total_count(row: [Tally]) -> Int {
 }
 
 // The odds in one context, where the `prior` odds count for as much as `prior_weight` samples.
-fn blend(row: [Tally], prior: [Int], prior_weight: Weight) -> List<Int> {
+fn blended_odds(row: [Tally], prior: [Int], prior_weight: Weight) -> List<Int> {
   proved require can_be_blended(row, prior.size), are_odds(prior)
   claim result.size == prior.size and are_odds(result)
   claim never panics

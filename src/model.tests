@@ -173,8 +173,8 @@ fn blended_bounds(row: [Tally], usual: [u32], weight: Weight, question: Question
     + row.map(tally => Tally { ..tally, row_id: 1 })
     + [Tally { row_id: 2, option: 0, count: 7 }]
   counts = WeightedCounts.new(site, tallies, weight)
-  blend = Blend.new(try counts.row(1), usual, question)
-  List.filled_by(blend.symbols() + 1, at => blend.bound(at))
+  shares = ValueShares.new(try counts.row(1), usual, question)
+  List.filled_by(shares.symbols() + 1, at => shares.bound(at))
 }
 
 // Every bound in turn, as the builds that made a whole table for each choice worked them out.

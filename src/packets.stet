@@ -92,8 +92,8 @@ spec fn shares_of(model: Model, told: Transcript, question: Question) -> [u32] {
   if not model.has_options_for(question) { return usual }
   field = told.grammar.sites.get(question.site)?.given else return usual
   value = model.value_of(field, told.settings()) else return usual
-  blend = model.blend_given(question, value) else return usual
-  blend.bounds()
+  shares = model.value_shares(question, value) else return usual
+  shares.bounds()
 }
 
 pub fn write(grammar: Grammar, model: Model, message: Str) -> List<u8> {
@@ -160,8 +160,8 @@ Writer is Answerer {
     option = @script.answer(grammar, question)
     if question.has_one_answer() { return option }
 
-    if @values.blend(@model, grammar, question) is some(blend) {
-      @encoder.put(blend, option - question.first)
+    if @values.shares_for(@model, grammar, question) is some(shares) {
+      @encoder.put(shares, option - question.first)
     } else {
       @encoder.put(Table { stored: @model.bounds(question) }, option - question.first)
     }
@@ -179,18 +179,18 @@ type Reader {
   model: read Model,
   decoder: Decoder,
   values: Values = Values.new(),
-  given: ProofOnly<List<Answer>> = proof_only([]),
-  heard: ProofOnly<List<Setting>> = proof_only([]),
+  past_answers: ProofOnly<List<Answer>> = proof_only([]),
+  past_settings: ProofOnly<List<Setting>> = proof_only([]),
 }
 
 Reader is Answerer {
-  spec fn answers(self) -> [Answer] { @given }
-  spec fn settings(self) -> [Setting] { @heard }
+  spec fn answers(self) -> [Answer] { @past_answers }
+  spec fn settings(self) -> [Setting] { @past_settings }
 
   spec fn is_ready(self, grammar: Grammar) -> Bool {
     @model.covers(grammar)
       and @decoder.interval() == interval_of(@model, @transcript(grammar))
-      and @values.follow(@model, @heard)
+      and @values.follow(@model, @past_settings)
   }
 
   spec fn is_stuck(self, grammar: Grammar) -> Bool {
@@ -200,13 +200,13 @@ Reader is Answerer {
   inline fn answer(edit self, grammar: Grammar, question: Question) -> Size fails Damaged {
     claim never panics
 
-    // The usual bounds rise. `Values.blend` sees to those for a value.
+    // The usual bounds rise. `Values.shares_for` sees to those for a value.
     proof every_answer_has_a_share(@model, grammar, question)
     option = question.first
       + if question.has_one_answer() {
         0
-      } else if @values.blend(@model, grammar, question) is some(blend) {
-        @decoder.next(blend)
+      } else if @values.shares_for(@model, grammar, question) is some(shares) {
+        @decoder.next(shares)
       } else {
         @decoder.next(Table { stored: @model.bounds(question) })
       }
@@ -216,13 +216,13 @@ Reader is Answerer {
     // Without this, only the longer search proves that the reader is ready for the next question.
     prove @decoder.interval()
       == after_answer(interval_of(@model, told), @model, told, Answer { question, option })
-    @given = proof_only(@given + [Answer { question, option }])
+    @past_answers = proof_only(@past_answers + [Answer { question, option }])
     option
   }
 
   fn set_field(edit self, grammar: Grammar, field: FieldId, text: [u8]) {
     @values.set(@model, field, text)
-    @heard = proof_only(@heard + [Setting { field, text }])
+    @past_settings = proof_only(@past_settings + [Setting { field, text }])
   }
 }
 

@@ -1,7 +1,7 @@
 // Lists the questions that a message is asked, for tests to look at.
 
 import ./choices { Answer, Answerer, Question, Script, Setting, Transcript }
-import ./grammar { Grammar }
+import ./grammar { FieldId, Grammar }
 
 // Each question that has more than one answer, with the message's answer to it.
 pub fn real_choices(grammar: Grammar, message: Str) -> List<(Question, Size)> {
@@ -9,12 +9,12 @@ pub fn real_choices(grammar: Grammar, message: Str) -> List<(Question, Size)> {
 }
 
 pub fn all_choices(grammar: Grammar, message: Str) -> List<(Question, Size)> {
-  var recorder = Recorder { script: Script.of(grammar, message, _ => false) }
+  var recorder = Recorder { script: Script.of(grammar, message, choices.never_verbatim) }
   choices.retell(grammar, message, edit recorder)
-  recorder.heard
+  recorder.recorded
 }
 
-type Recorder { script: Script, heard: List<(Question, Size)> = [] }
+type Recorder { script: Script, recorded: List<(Question, Size)> = [] }
 
 Recorder is Answerer {
   spec fn answers(self) -> [Answer] { @script.answers() }
@@ -22,11 +22,11 @@ Recorder is Answerer {
 
   fn answer(edit self, grammar: Grammar, question: Question) -> Size {
     option = @script.answer(grammar, question)
-    @heard.push((question, option))
+    @recorded.push((question, option))
     option
   }
 
-  fn set_field(edit self, grammar: Grammar, field: Size, text: [u8]) {
+  fn set_field(edit self, grammar: Grammar, field: FieldId, text: [u8]) {
     @script.set_field(grammar, field, text)
   }
 }

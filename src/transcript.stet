@@ -6,7 +6,7 @@ part of choices
 pub data Answer { question: Question, option: Size }
 
 // A field has ended, and this is its text.
-pub spec data Setting { field: Int, text: List<u8> }
+pub spec data Setting { field: FieldId, text: List<u8> }
 
 // The answers that a replay has had so far.
 pub spec data Transcript { grammar: Grammar, answers: List<Answer> = [] }
