@@ -53,6 +53,12 @@ data Fork { state: State, tried: Size = 0 }
 // An option that fits the line, and where it leads.
 data Move { option: Size, to: State }
 
+// How a search of one form ended. One that ran out of patience hasn't ruled the form out.
+type Outcome = found | ruled_out | out_of_patience
+
+// Where a search goes from its latest fork.
+type Turn = go_on(State) | no_options_left | out_of_patience
+
 // A parser only holds working memory, which it reuses from line to line. `dead_ends` has the most
 // rounds that were allowed when a state failed, since with fewer it would fail too. `hopeless` has
 // the nodes and positions that fail with any quota. `patience` is how much more work may be wasted
@@ -135,12 +141,26 @@ fn Parser.find_form(edit self, grammar: Grammar, line: [u8]) -> Size? {
     // Most forms are ruled out by their first words, which is quicker than setting up a search.
     if grammar.nodes[start] is :wording(wording) and not line.starts_with(wording.text) { continue }
 
-    @patience = patience_for(end - first, line.size)
-    if @search_unguided(grammar, line, start) { return form }
-    if @patience < 0 and @search_guided(grammar, line, first, start) { return form }
+    if @parses_as(grammar, line, first, start) { return form }
   }
 
   none
+}
+
+// Whether the form whose nodes run from `first` to `start` parses the line, however hard that is to
+// find out.
+fn Parser.parses_as(edit self, grammar: Grammar, line: [u8], first: Size, start: Size) -> Bool {
+  proved require start < grammar.nodes.size, @path.is_empty(), @guide is none
+  claim @is_in(grammar, line) and if result { @has_chosen() } else { @path.is_empty() }
+  claim @guide is none
+
+  // An empty form has no nodes of its own, and starts at the end of the line.
+  @patience = patience_for(max(start + 1 - first, 0), line.size)
+  match @search_unguided(grammar, line, start) {
+    :found => true
+    :ruled_out => false
+    :out_of_patience => @search_guided(grammar, line, first, start)
+  }
 }
 
 // Enough to turn back a few times at each node and byte. A guide's memory grows with the square of
@@ -149,15 +169,15 @@ fn patience_for(nodes: Size, bytes: Size) -> Int {
   nodes.saturating_mul(bytes).saturating_mul(4 + bytes / 4096).saturating_add(1000)
 }
 
-// Also returns false if it runs out of patience.
-fn Parser.search_unguided(edit self, grammar: Grammar, line: [u8], start: Size) -> Bool {
+fn Parser.search_unguided(edit self, grammar: Grammar, line: [u8], start: Size) -> Outcome {
   proved require start < grammar.nodes.size, @is_in(grammar, line), @path.is_empty()
-  claim @is_in(grammar, line) and if result { @has_chosen() } else { @path.is_empty() }
+  claim @is_in(grammar, line) and @has_ended_with(result)
 
-  if not @search(grammar, line, start, :loose) { return false }
+  loose = @search(grammar, line, start, :loose)
+  if loose is not :found { return loose }
 
   // Strict readings are among the loose ones, so if the earliest of those is strict, it stands.
-  if not @path.any(fork => fork.has_limits(grammar)) { return true }
+  if not @path.any(fork => fork.has_limits(grammar)) { return :found }
   @path.clear()
   @search(grammar, line, start, :strict)
 }
@@ -168,9 +188,13 @@ fn Parser.search_guided(edit self, grammar: Grammar, line: [u8], first: Size, st
 
   @reset()
   @guide = Guide.new(grammar, line, first, start)
-  is_found = @search(grammar, line, start, :strict)
+  outcome = @search(grammar, line, start, :strict)
   @guide = none
-  is_found
+  match outcome {
+    :found => true
+    :ruled_out => false
+    :out_of_patience => never
+  }
 }
 
 fn Fork.has_limits(self, grammar: Grammar) -> Bool {
@@ -204,9 +228,10 @@ inline fn Fork.add_choices(self, grammar: Grammar, line: [u8], edit choices: Lis
   for digit in digits { choices.push(digit - '0') }
 }
 
-fn Parser.search(edit self, grammar: Grammar, line: [u8], start: Size, rigor: Rigor) -> Bool {
+fn Parser.search(edit self, grammar: Grammar, line: [u8], start: Size, rigor: Rigor) -> Outcome {
   proved require start < grammar.nodes.size, @is_in(grammar, line), @path.is_empty()
-  claim @is_in(grammar, line) and if result { @has_chosen() } else { @path.is_empty() }
+  claim @is_in(grammar, line) and @has_ended_with(result)
+  claim (@guide is none) == (old @guide is none)
   claim never panics
 
   var state = State { node: start, at: 0, quota: no_quota }
@@ -216,7 +241,7 @@ fn Parser.search(edit self, grammar: Grammar, line: [u8], start: Size, rigor: Ri
 
     spec here = Fork { state }
     match grammar.nodes[state.node] {
-      :end_of_line => if state.at == line.size { return true }
+      :end_of_line => if state.at == line.size { return :found }
       :wording(wording) => if line[state.at..].starts_with(wording.text) {
         state = state.advance(wording.next, wording.text.size)
         proof steps_use_up_work(here, 1, state, grammar, line)
@@ -243,20 +268,27 @@ fn Parser.search(edit self, grammar: Grammar, line: [u8], start: Size, rigor: Ri
       }
     }
 
-    state = @take_next_option(grammar, line, rigor) else return false
+    match @take_next_option(grammar, line, rigor) {
+      :go_on(next) => state = next
+      :no_options_left => return :ruled_out
+      :out_of_patience => return :out_of_patience
+    }
   }
 }
 
 // Takes the next option of the latest fork that has one left, and drops the forks after it.
-fn Parser.take_next_option(edit self, grammar: Grammar, line: [u8], rigor: Rigor) -> State? {
+fn Parser.take_next_option(edit self, grammar: Grammar, line: [u8], rigor: Rigor) -> Turn {
   proved require @is_in(grammar, line), every i in 0..@path.size - 1 { @path[i].tried > 0 }
-  claim @is_in(grammar, line) and @has_chosen()
-  claim if result is some(next) {
-    next.is_in(grammar, line, @quotas.size)
-      and @work(grammar, line) + Fork { state: next }.work(grammar, line)
-        < (old self).work(grammar, line)
-  } else {
-    @path.is_empty()
+  claim @is_in(grammar, line)
+  claim match result {
+    :go_on(next) => {
+      @has_chosen()
+        and next.is_in(grammar, line, @quotas.size)
+        and @work(grammar, line) + Fork { state: next }.work(grammar, line)
+          < (old self).work(grammar, line)
+    }
+    :no_options_left => @path.is_empty()
+    :out_of_patience => @guide is none
   }
 
   claim never panics
@@ -265,8 +297,8 @@ fn Parser.take_next_option(edit self, grammar: Grammar, line: [u8], rigor: Rigor
     invariant @is_in(grammar, line) and every i in 0..@path.size - 1 { @path[i].tried > 0 }
     invariant @work(grammar, line) <= (old self).work(grammar, line)
 
-    if @patience < 0 { @path.clear() }
-    Fork { state, tried } = try @path.pop()
+    if @patience < 0 and @guide is none { return :out_of_patience }
+    Fork { state, tried } = @path.pop() else return :no_options_left
     move: Move? = match grammar.nodes[state.node] {
       :branch(branch) => {
         branch.targets.get(tried)
@@ -278,6 +310,7 @@ fn Parser.take_next_option(edit self, grammar: Grammar, line: [u8], rigor: Rigor
       :wording(_) | :start_repeat(_) | :start_field(_) | :end_field(_) | :end_of_line => never
     }
 
+    // Only turning back uses up patience.
     if @guide is none and (tried > 0 or move is none) {
       @patience -= if grammar.nodes[state.node] is :names(names) { names.lengths.size } else { 1 }
     }
@@ -286,7 +319,7 @@ fn Parser.take_next_option(edit self, grammar: Grammar, line: [u8], rigor: Rigor
       prove Move { option, to }.follows(Fork { state, tried }, grammar, line, @quotas.size)
       proof steps_use_up_work(Fork { state, tried }, option + 1, to, grammar, line)
       @path.push(Fork { state, tried: option + 1 })
-      return to
+      return :go_on(to)
     }
 
     // If no option fitted at all, finding that again is quicker than remembering it.

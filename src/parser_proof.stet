@@ -27,6 +27,14 @@ spec fn Parser.has_chosen(self) -> Bool {
   every fork in @path { fork.tried > 0 }
 }
 
+spec fn Parser.has_ended_with(self, outcome: Outcome) -> Bool {
+  match outcome {
+    :found => @has_chosen()
+    :ruled_out => @path.is_empty()
+    :out_of_patience => @guide is none
+  }
+}
+
 // The move is an option that the fork hasn't tried, and brings the search nearer to its end.
 spec fn Move.follows(self, fork: Fork, grammar: Grammar, line: [u8], quotas: Int) -> Bool {
   fork.tried <= @option < max_tries
