@@ -12,7 +12,7 @@ part src/codec_lemmas
 
 import system
 import ./src/census { Census }
-import ./src/choices { Script, TooLong }
+import ./src/choices
 import ./src/counts { Counts }
 import ./src/fields
 import ./src/grammar as grammars
@@ -20,7 +20,9 @@ import ./src/model { Model, trusted_counts }
 import ./src/packets
 import ./src/parser { Parser, parse_alone }
 import ./src/range_coder { Damaged }
+import ./src/replay { TooLong }
 import ./src/saved
+import ./src/script { Script }
 
 pub type Grammar = grammars.Grammar
 pub type GrammarError = grammars.GrammarError
@@ -89,7 +91,7 @@ pub fn Codec.encode(self, message: Str, block: Block = 1) -> List<u8> {
   claim packets.is_sent_line_by_line(@grammar, @model, result, message, block)
 
   // Only the check that the parser's choices rebuild the message could stop it.
-  claim never panics except [Script.answer, Script.finish, choices.retell]
+  claim never panics except [Script.answer, Script.finish, script.retell]
   claim terminates
 
   usual = packets.write(@grammar, @model, message)
@@ -161,7 +163,7 @@ pub fn Codec.fields(self, message: Str) -> List<Field> {
   // They come from the very choices that `encode` is proved to send.
   claim fields.are_set_by(result, @grammar, message)
 
-  claim never panics except [Script.answer, Script.finish, choices.retell, fields.whole_text]
+  claim never panics except [Script.answer, Script.finish, script.retell, fields.whole_text]
   claim terminates
 
   fields.of_message(@grammar, message)

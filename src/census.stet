@@ -1,8 +1,10 @@
 // Reads the samples, and counts their choices.
 
-import ./choices { Answer, Answerer, Question, Script, Setting, Transcript }
+import ./choices
 import ./counts { Counts, RowId, Tally, ValueId, context_in, row_of, value_in }
 import ./grammar { FieldId, Grammar, Site }
+import ./replay { Answer, Answerer, Question, Setting }
+import ./script { Script, retell }
 
 // One sample's part of a tally by value. The sample made `out_of` choices in the row, and `times`
 // of those were of this option.
@@ -22,7 +24,7 @@ pub fn Census.of(grammar: Grammar, samples: [Text]) -> Census {
   var seen = Seen.new(grammar)
   for sample in samples {
     var counter = Counter { script: Script.of(grammar, sample, choices.never_verbatim), seen }
-    choices.retell(grammar, sample, edit counter)
+    retell(grammar, sample, edit counter)
     seen = take counter.seen
     seen.end_sample()
   }

@@ -1,7 +1,9 @@
 // Lists a message's fields, by replaying the choices that would be sent for it.
 
-import ./choices { Answer, Answerer, Question, Script, Setting, Transcript }
+import ./choices
 import ./grammar { FieldId, Grammar, ending_site }
+import ./replay { Answer, Answerer, Question, Setting, Transcript }
+import ./script { Script, options_of, retell }
 
 // `line` is counted from 0.
 pub data Field { line: Size, name: Text, text: Text }
@@ -11,7 +13,7 @@ pub spec fn are_set_by(found: [Field], grammar: Grammar, message: Str) -> Bool {
   any told: Transcript {
     identical(told.grammar, grammar)
       and told.tells(message)
-      and choices.go_line_by_line(choices.options_of(told.answers), grammar, message)
+      and choices.go_line_by_line(options_of(told.answers), grammar, message)
       and stand_for(found, told.settings(), grammar)
   }
 }
@@ -26,7 +28,7 @@ pub fn of_message(grammar: Grammar, message: Str) -> List<Field> {
   claim are_set_by(result, grammar, message)
 
   var lister = Lister { script: Script.of(grammar, message, choices.never_verbatim) }
-  choices.retell(grammar, message, edit lister)
+  retell(grammar, message, edit lister)
   lister.script.finish()
   lister.found
 }

@@ -8,10 +8,10 @@
 part by_value, trust, weighted
 
 import ./census { Census, Vote }
-import ./choices { Question, RecentBytes, Setting }
 import ./counts { Counts, RowId, Tally, ValueId, are_in_order, context_in, max_total, row_of }
 import ./grammar { FieldId, Grammar, Options, Site, plain_byte_site }
 import ./range_coder { Shares, rises }
+import ./replay { Question, RecentBytes, Setting }
 
 // Odds are fractions of this.
 const certain = 1 << 30

@@ -23,10 +23,10 @@ proof fn rivals_agree(model: Model, told: Transcript, whole: Transcript, packet:
     earlier = told.earlier()
     starts_have_the_packet(model, earlier, told, packet)
     rivals_agree(model, earlier, whole, packet)
-    choices.starts_lead_on(earlier, whole)
+    replay.starts_lead_on(earlier, whole)
     next = whole.answers[earlier.answers.size]
     starts_have_the_packet(model, earlier.then(next), whole, packet)
-    choices.one_question_is_due(earlier, last.question, next.question)
+    replay.one_question_is_due(earlier, last.question, next.question)
     answers_are_apart(model, earlier, last, next, packet)
   }
 }
@@ -105,7 +105,7 @@ proof fn readers_stay_on_course(
   } by {
     range_coder.endings_stay_inside(interval_of(model, whole), packet, packet, block)
     rivals_agree(model, told, whole, packet)
-    choices.starts_lead_on(told, whole)
+    replay.starts_lead_on(told, whole)
     if told.answers.size < whole.answers.size {
       starts_have_the_packet(model, told.then(whole.answers[told.answers.size]), whole, packet)
     }
@@ -154,7 +154,7 @@ pub proof fn spoiling_adds_no_length(
     range_coder.longer_packets_stay_inside(interval_of(model, told), arrived, longer)
     range_coder.endings_stay_inside(interval_of(model, whole), packet, longer, block)
     rivals_agree(model, told, whole, longer)
-    choices.starts_lead_on(told, whole)
+    replay.starts_lead_on(told, whole)
   }
 }
 
@@ -207,7 +207,7 @@ pub proof fn no_packet_starts_another(
   } by {
     range_coder.endings_stay_inside(interval_of(model, short), packet, longer, block)
     rivals_agree(model, short, long, longer)
-    choices.starts_lead_on(short, long)
+    replay.starts_lead_on(short, long)
   }
 }
 
@@ -238,6 +238,6 @@ pub proof fn only_zeros_follow_a_packet(
   } by {
     range_coder.endings_stay_inside(interval_of(model, short), usual, longer, block: 1)
     rivals_agree(model, short, long, longer)
-    choices.starts_lead_on(short, long)
+    replay.starts_lead_on(short, long)
   }
 }

@@ -2,10 +2,12 @@
 
 part packet_lemmas
 
-import ./choices { Answer, Answerer, Question, Script, Setting, Transcript }
+import ./choices
 import ./grammar { FieldId, Grammar }
 import ./model { Model, Values, every_answer_has_a_share }
 import ./range_coder { Block, Damaged, Decoder, Encoder, Interval, Shares, Table, rises }
+import ./replay { Answer, Answerer, Question, Setting, TooLong, Transcript, replay }
+import ./script { Script, options_of, retell }
 
 // The packet is the range coding of some answers that make the message, in whole blocks.
 pub spec fn carries(
@@ -32,7 +34,7 @@ pub spec fn is_sent_line_by_line(
 ) -> Bool {
   any told: Transcript {
     is_sent_as(grammar, model, told, packet, block)
-      and choices.go_line_by_line(choices.options_of(told.answers), grammar, message)
+      and choices.go_line_by_line(options_of(told.answers), grammar, message)
   }
 }
 
@@ -103,7 +105,7 @@ pub fn write(grammar: Grammar, model: Model, message: Str) -> List<u8> {
 
   script = Script.of(grammar, message, line => model.prefers_verbatim(line))
   var writer = Writer { model, script, encoder: Encoder.new() }
-  choices.retell(grammar, message, edit writer)
+  retell(grammar, message, edit writer)
   writer.script.finish()
   writer.encoder.finish()
 }
@@ -122,17 +124,17 @@ pub fn read(
 
   claim every sent: List<u8> {
     if carries(grammar, model, packet, sent, block) {
-      if sent.size <= max_size { succeeds and result == sent } else { fails choices.TooLong(_) }
+      if sent.size <= max_size { succeeds and result == sent } else { fails TooLong(_) }
     }
   }
 
-  claim if fails choices.TooLong(_) { starts_too_long(grammar, model, packet, max_size) }
+  claim if fails TooLong(_) { starts_too_long(grammar, model, packet, max_size) }
   claim never panics
   claim terminates
 
   var reader = Reader { model, decoder: Decoder.new(packet) }
 
-  message = choices.replay(grammar, max_size, edit reader) catch error {
+  message = replay(grammar, max_size, edit reader) catch error {
     proof reader.is_on_course(grammar, block)
     fail error
   }

@@ -1,7 +1,9 @@
 // Lists the questions that a message is asked, for tests to look at.
 
-import ./choices { Answer, Answerer, Question, Script, Setting, Transcript }
+import ./choices
 import ./grammar { FieldId, Grammar }
+import ./replay { Answer, Answerer, Question, Setting }
+import ./script { Script, retell }
 
 // Each question that has more than one answer, with the message's answer to it.
 pub fn real_choices(grammar: Grammar, message: Str) -> List<(Question, Size)> {
@@ -10,7 +12,7 @@ pub fn real_choices(grammar: Grammar, message: Str) -> List<(Question, Size)> {
 
 pub fn all_choices(grammar: Grammar, message: Str) -> List<(Question, Size)> {
   var recorder = Recorder { script: Script.of(grammar, message, choices.never_verbatim) }
-  choices.retell(grammar, message, edit recorder)
+  retell(grammar, message, edit recorder)
   recorder.recorded
 }
 

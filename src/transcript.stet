@@ -1,7 +1,7 @@
 // What a list of answers means: the message that they make, and the question that comes next.
 // `replay` is proved to follow this, so the same answers always lead it to the same questions.
 
-part of choices
+part of replay
 
 pub data Answer { question: Question, option: Size }
 
