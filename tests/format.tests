@@ -1,5 +1,5 @@
-// The two ends of a link may run different builds. The first build that had their patterns wrote
-// these bytes, so don't regenerate them. If they have to change, so must a saved model's version.
+// The two ends of a link may run different builds. Earlier builds gave these bytes and answers, so
+// don't regenerate them. If a packet or a model has to change, so must a saved model's version.
 
 import codec { hex }
 import opsgram { Codec, Grammar }
